@@ -1,0 +1,2 @@
+# buswire
+Reads and writes D-Bus messages for a daemon that's written in C.
