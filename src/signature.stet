@@ -3,13 +3,12 @@
 must not panic
 
 import ./refusal { Reason }
+import ./wire { Alignment }
 
 // These limits are the D-Bus standard's.
 const max_size = 255
 const max_nested_arrays = 32
 const max_nested_structures = 32
-
-pub type Alignment = Int where it == 1 or it == 2 or it == 4 or it == 8
 
 // Only a basic type can be the key of a dictionary.
 pub table Code | alignment: Alignment | is_basic: Bool {
