@@ -79,6 +79,13 @@ pub inline fn Input.boolean(edit self) -> Bool fails Refusal {
   number == 1
 }
 
+// Reads an index into the `count` descriptors that came with the message.
+pub inline fn Input.descriptor(edit self, count: u32) -> u32 fails Refusal {
+  index = @uint32()
+  if index >= count { fail Reason.missing_descriptor.at_offset(@at - 4) }
+  index
+}
+
 pub fn Input.string(edit self) -> [u8] fails Refusal {
   claim if succeeds { @is_past(old self, 1) and text.is_string(result) }
 

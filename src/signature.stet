@@ -58,7 +58,8 @@ pub data Type { code: Code, end: u8 }
 
 // Whether a walk that starts at this node moves forward, and stays within the first `count` nodes.
 pub spec fn is_linked(node: Type, index: Int, count: Int) -> Bool {
-  index < node.end <= count and (node.code != :array or index + 1 < node.end)
+  index < node.end <= count
+    and (node.code.is_basic or node.code is :variant or index + 1 < node.end)
 }
 
 pub spec fn is_tree(types: [Type]) -> Bool {
