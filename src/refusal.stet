@@ -1,7 +1,11 @@
 // Why a message can't be read or written.
 
+import ./header { Field }
+
 pub table Reason     | explanation: Str {
   truncated          | "the message ends too soon"
+  trailing_bytes     | "there are bytes after the last value"
+  message_too_long   | "the message is longer than 128 MiB"
   array_too_long     | "an array is longer than 64 MiB"
   bad_array_length   | "an array's elements don't end at its declared length"
   bad_padding        | "padding isn't zero"
@@ -13,12 +17,25 @@ pub table Reason     | explanation: Str {
   too_deep           | "containers are nested too deeply"
   missing_descriptor | "the message names a descriptor that wasn't supplied"
   too_many_values    | "the body has more values than the caller allowed"
+  bad_byte_order     | "the byte order isn't 'l' or 'B'"
+  bad_version        | "the protocol version isn't 1"
+  zero_kind          | "the message's kind is 0"
+  unknown_kind       | "the message is of a kind that D-Bus doesn't define yet"
+  zero_serial        | "a serial number is 0"
+  zero_field_code    | "a header field's code is 0"
+  wrong_field_type   | "a header field has the wrong type"
+  repeated_field     | "a header field is given twice"
+  missing_field      | "a header field that this kind of message needs is missing"
+  bad_name           | "a name is malformed"
+  reserved_name      | "a name is reserved for events that never cross a connection"
 }
 
 // Where the fault is.
 pub type Place =
   // This many bytes into the message.
   | offset(Size)
+  // In this field of the header.
+  | field(Field)
 
 pub data Refusal { reason: Reason, place: Place }
 
@@ -26,10 +43,15 @@ pub fn Reason.at_offset(self, offset: Size) -> Refusal {
   Refusal { reason: self, place: :offset(offset) }
 }
 
+pub fn Reason.in_field(self, field: Field) -> Refusal {
+  Refusal { reason: self, place: :field(field) }
+}
+
 Refusal is Shown {
   fn text(self) -> Text {
     match @place {
       :offset(offset) => "{@reason.explanation} (at byte {offset})"
+      :field(field) => "{@reason.explanation} ({field.name})"
     }
   }
 }
