@@ -1,0 +1,129 @@
+// Turns the bytes of a whole message into its header and its values.
+
+must not panic
+
+import ./header { Field, Header, Kind, prefix_size }
+import ./input { Input }
+import ./reader
+import ./refusal { Reason, Refusal }
+import ./signature
+import ./value { Value, are_safe }
+import ./wire { ByteOrder, max_array_size, max_message_size }
+
+// The texts and byte arrays in it point into the bytes that it was decoded from.
+pub data Message { header: Header, values: List<Value> }
+
+// Returns the size of the message that starts with these bytes. It needs `prefix_size` of them.
+export fn message_size(prefix: [u8]) -> Size fails Refusal {
+  claim if succeeds { prefix.size >= 16 and 16 <= result <= 1 << 27 }
+
+  if prefix.size < prefix_size { fail Reason.truncated.at_offset(prefix.size) }
+  order = byte_order(prefix[0])
+  if prefix[header.version_offset] != header.protocol_version {
+    fail Reason.bad_version.at_offset(header.version_offset)
+  }
+
+  fields_size: Int = order.load32(prefix, header.fields_size_offset)
+  if fields_size > max_array_size {
+    fail Reason.array_too_long.at_offset(header.fields_size_offset)
+  }
+
+  size = wire.aligned(prefix_size + fields_size, 8) + order.load32(prefix, header.body_size_offset)
+  if size > max_message_size {
+    fail Reason.message_too_long.at_offset(header.body_size_offset)
+  }
+
+  size
+}
+
+// Checks and decodes exactly one message, which arrived with `supplied_descriptors` descriptors.
+// `max_values` limits the memory that its tree can take, at 32 bytes for each value.
+export fn decode(bytes: [u8], supplied_descriptors: u32, max_values: u32) -> Message fails Refusal {
+  claim terminates
+  claim if succeeds { result.values.size <= max_values }
+  claim if succeeds { result.header.has_required_fields() }
+  claim if succeeds { result.header.descriptor_count <= supplied_descriptors }
+  claim if succeeds { are_safe(result.values, result.header.descriptor_count) }
+
+  size = message_size(bytes)
+  if bytes.size < size { fail Reason.truncated.at_offset(bytes.size) }
+  if bytes.size > size { fail Reason.trailing_bytes.at_offset(size) }
+
+  var input = Input(bytes, byte_order(bytes[0]))
+  found = read_header(edit input, supplied_descriptors)
+  found.check()
+  if found.descriptor_count > supplied_descriptors {
+    fail Reason.missing_descriptor.in_field(:descriptor_count)
+  }
+
+  body = signature.parse(found.signature) catch reason { fail reason.in_field(:signature) }
+  values = reader.read_values(edit input, body.types(), found.descriptor_count, max_values)
+  if not input.is_done() { fail Reason.trailing_bytes.at_offset(input.at) }
+  Message { header: found, values }
+}
+
+fn byte_order(mark: u8) -> ByteOrder fails Refusal {
+  ByteOrder.all.first_where(order => order.mark == mark)
+    else fail Reason.bad_byte_order.at_offset(0)
+}
+
+fn kind_of(code: u8) -> Kind fails Refusal {
+  if code == 0 { fail Reason.zero_kind.at_offset(header.kind_offset) }
+  Kind.all.first_where(kind => kind.code == code)
+    else fail Reason.unknown_kind.at_offset(header.kind_offset)
+}
+
+// The header has the type "yyyyuua(yv)", so each field's variant is inside two containers.
+const field_depth = 2
+
+// Reads up to the body. `message_size` has checked the byte order, the version and the body's size.
+fn read_header(edit input: Input, supplied_descriptors: u32) -> Header fails Refusal {
+  from input
+
+  _mark = input.byte()
+  kind = kind_of(input.byte())
+  flags = input.byte()
+  _version = input.byte()
+  _body_size = input.uint32()
+  serial = input.uint32()
+
+  var found = Header { order: input.order, kind, flags, serial }
+  var is_seen = [false; Field.all.size]
+  var fields = input.array(8)
+  while not fields.is_done() {
+    fields.align(8)
+    start = fields.at
+    code = fields.byte()
+    if code == 0 { fail Reason.zero_field_code.at_offset(start) }
+
+    if Field.all.first_where(field => field.code == code) is some(field) {
+      // Otherwise the bus's policy could go by one of the two, and the daemon by the other.
+      if is_seen[Int(field)] { fail Reason.repeated_field.in_field(field) }
+      is_seen[Int(field)] = true
+      read_field(edit fields, field, edit found)
+    } else {
+      reader.skip_variant(edit fields, supplied_descriptors, field_depth)
+    }
+  }
+
+  input.align(8)
+  found
+}
+
+fn read_field(edit input: Input, field: Field, edit found: Header) fails Refusal {
+  claim if succeeds { input.is_past(old input, 1) }
+
+  if input.unchecked_signature() != [field.letter] { fail Reason.wrong_field_type.in_field(field) }
+
+  match field {
+    :path => found.path = input.unchecked_string()
+    :interface => found.interface = input.unchecked_string()
+    :member => found.member = input.unchecked_string()
+    :error_name => found.error_name = input.unchecked_string()
+    :reply_serial => found.reply_serial = input.uint32()
+    :destination => found.destination = input.unchecked_string()
+    :sender => found.sender = input.unchecked_string()
+    :signature => found.signature = input.unchecked_signature()
+    :descriptor_count => found.descriptor_count = input.uint32()
+  }
+}
