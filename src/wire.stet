@@ -42,3 +42,21 @@ pub fn ByteOrder.load64(self, bytes: [u8], at: Size) -> u64 {
 
   if self is :little { bytes.load_le64(at) } else { bytes.load_be64(at) }
 }
+
+pub fn ByteOrder.bytes16(self, number: u16) -> [u8; 2] {
+  claim @load16(result, 0) == number
+
+  if self is :little { number.le_bytes() } else { number.be_bytes() }
+}
+
+pub fn ByteOrder.bytes32(self, number: u32) -> [u8; 4] {
+  claim @load32(result, 0) == number
+
+  if self is :little { number.le_bytes() } else { number.be_bytes() }
+}
+
+pub fn ByteOrder.bytes64(self, number: u64) -> [u8; 8] {
+  claim @load64(result, 0) == number
+
+  if self is :little { number.le_bytes() } else { number.be_bytes() }
+}
