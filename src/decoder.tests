@@ -1,5 +1,4 @@
-import ./helpers { hex }
-import ./value { Variant }
+import ./helpers { hex, variant }
 
 // GLib wrote these, for the call Set("org.example.Power", "Limits", <{"stop": <uint16 80>}>).
 const little_call = """
@@ -39,11 +38,11 @@ test "a real call is the same in either byte order" {
   expect message.values == [
     :string("org.example.Power"),
     :string("Limits"),
-    :variant(Variant { signature: `a{sv}`, descendants: 5 }),
+    variant(`a{sv}`, 5),
     :array(4),
     :dict_entry(3),
     :string("stop"),
-    :variant(Variant { signature: "q", descendants: 1 }),
+    variant("q", 1),
     :uint16(80),
   ]
 }

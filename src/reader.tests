@@ -1,4 +1,4 @@
-import ./helpers { hex }
+import ./helpers { hex, variant }
 import ./wire { ByteOrder }
 
 // Reads all of a body that came with two descriptors.
@@ -12,10 +12,6 @@ fn body(letters: Str, bytes: [u8], order: ByteOrder = :big, max_values: u32 = 10
 }
 
 type Unread {}
-
-fn variant(letters: [u8], descendants: u32) -> Value {
-  :variant(Variant { signature: letters, descendants })
-}
 
 test "signed numbers and floats are the same in either byte order" {
   (order, bytes) = each(

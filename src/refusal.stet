@@ -28,6 +28,10 @@ pub table Reason     | explanation: Str {
   missing_field      | "a header field that this kind of message needs is missing"
   bad_name           | "a name is malformed"
   reserved_name      | "a name is reserved for events that never cross a connection"
+  wrong_value_type   | "a value isn't of the type that its signature gives"
+  missing_value      | "the signature calls for a value that isn't there"
+  extra_value        | "there's a value that the signature doesn't call for"
+  bad_descendants    | "a container counts more descendants than there's room for"
 }
 
 // Where the fault is.
@@ -36,6 +40,8 @@ pub type Place =
   | offset(Size)
   // In this field of the header.
   | field(Field)
+  // At this index in the values that were to be written.
+  | value(Size)
 
 pub data Refusal { reason: Reason, place: Place }
 
@@ -47,11 +53,16 @@ pub fn Reason.in_field(self, field: Field) -> Refusal {
   Refusal { reason: self, place: :field(field) }
 }
 
+pub fn Reason.at_value(self, index: Size) -> Refusal {
+  Refusal { reason: self, place: :value(index) }
+}
+
 Refusal is Shown {
   fn text(self) -> Text {
     match @place {
       :offset(offset) => "{@reason.explanation} (at byte {offset})"
       :field(field) => "{@reason.explanation} ({field.name})"
+      :value(index) => "{@reason.explanation} (at value {index})"
     }
   }
 }
