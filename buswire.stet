@@ -4,3 +4,4 @@
 must not panic
 
 import ./src/decoder
+import ./src/encoder

@@ -1,0 +1,79 @@
+// Turns a header and its values into the bytes of a message.
+
+must not panic
+
+import ./header { Field, Header, body_size_offset, protocol_version }
+import ./output { Output }
+import ./refusal { Refusal }
+import ./signature
+import ./value { Value }
+import ./writer
+
+// Builds a message in the header's byte order. It has to meet all the rules that `decode` checks.
+// Send `descriptor_count` descriptors with it.
+export fn encode(header: Header, values: [Value]) -> List<u8> fails Refusal {
+  claim terminates
+  claim if succeeds { result.size <= 1 << 27 }
+  claim if succeeds { header.has_required_fields() }
+  claim if succeeds {
+    every value in values { value.is_safe(header.descriptor_count) }
+  }
+
+  header.check()
+  body = signature.parse(header.signature) catch reason { fail reason.in_field(:signature) }
+
+  var output = Output(header.order)
+  write_header(edit output, header)
+  body_start = output.bytes.size
+  writer.write_values(edit output, body.types(), values, header.descriptor_count)
+  output.fill_in(body_size_offset, u32(output.bytes.size - body_start))
+  output.into_bytes()
+}
+
+fn write_header(edit output: Output, header: Header) fails Refusal {
+  require header.signature.size <= 255
+
+  output.put(1, [header.order.mark, header.kind.code, header.flags, protocol_version])
+  output.uint32(0)  // The body's size is filled in later.
+  output.uint32(header.serial)
+
+  fields = output.open_array(8)
+  write_name(edit output, :path, header.path)
+  write_name(edit output, :interface, header.interface)
+  write_name(edit output, :member, header.member)
+  write_name(edit output, :error_name, header.error_name)
+  if header.reply_serial is some(serial) {
+    start_field(edit output, :reply_serial)
+    output.uint32(serial)
+  }
+
+  write_name(edit output, :destination, header.destination)
+  write_name(edit output, :sender, header.sender)
+  if not header.signature.is_empty() {
+    start_field(edit output, :signature)
+    output.signature(header.signature)
+  }
+
+  if header.descriptor_count > 0 {
+    start_field(edit output, :descriptor_count)
+    output.uint32(header.descriptor_count)
+  }
+
+  output.close_array(fields)
+  output.align(8)
+}
+
+fn write_name(edit output: Output, field: Field, name: [u8]?) fails Refusal {
+  claim output.bytes.size >= old output.bytes.size
+
+  given = name else return
+  start_field(edit output, field)
+  output.string(given)
+}
+
+fn start_field(edit output: Output, field: Field) fails Refusal {
+  claim output.bytes.size >= old output.bytes.size
+
+  output.put(8, [field.code])
+  output.signature([field.letter])
+}
