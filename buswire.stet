@@ -5,3 +5,4 @@ must not panic
 
 import ./src/decoder
 import ./src/encoder
+import ./src/reply

@@ -32,6 +32,7 @@ pub table Reason     | explanation: Str {
   missing_value      | "the signature calls for a value that isn't there"
   extra_value        | "there's a value that the signature doesn't call for"
   bad_descendants    | "a container counts more descendants than there's room for"
+  not_a_call         | "only a method call can be replied to"
 }
 
 // Where the fault is.
