@@ -58,12 +58,15 @@ pub fn Reason.at_value(self, index: Size) -> Refusal {
   Refusal { reason: self, place: :value(index) }
 }
 
-Refusal is Shown {
-  fn text(self) -> Text {
-    match @place {
-      :offset(offset) => "{@reason.explanation} (at byte {offset})"
-      :field(field) => "{@reason.explanation} ({field.name})"
-      :value(index) => "{@reason.explanation} (at value {index})"
-    }
+// One line for a log. It quotes nothing from the message, so a sender can't choose its words.
+export fn Refusal.describe(self) -> Text {
+  match @place {
+    :offset(offset) => "{@reason.explanation} (at byte {offset})"
+    :field(field) => "{@reason.explanation} ({field.name})"
+    :value(index) => "{@reason.explanation} (at value {index})"
   }
+}
+
+Refusal is Shown {
+  fn text(self) -> Text { @describe() }
 }

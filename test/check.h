@@ -1,0 +1,39 @@
+// What the C tests share.
+#include <stdio.h>
+#include <stdlib.h>
+#include <string.h>
+#include "buswire.h"
+
+#define TEXT(literal) ((buswire_Bytes){(const uint8_t *)(literal), sizeof(literal) - 1})
+#define VALUE(type, ...) ((buswire_Value){.kind = buswire_Value_##type, .type = __VA_ARGS__})
+#define COUNT(array) (sizeof(array) / sizeof *(array))
+#define CHECK(condition) check(condition, #condition, __FILE__, __LINE__)
+
+static inline void check(bool holds, const char *condition, const char *file, int line) {
+  if (holds) return;
+  fprintf(stderr, "%s:%d: failed: %s\n", file, line, condition);
+  exit(1);
+}
+
+static inline bool same_bytes(buswire_Bytes a, buswire_Bytes b) {
+  return a.size == b.size && (a.size == 0 || memcmp(a.data, b.data, a.size) == 0);
+}
+
+static inline buswire_Bytes bytes_of(buswire_U8List list) { return (buswire_Bytes){list.data, list.size}; }
+
+static inline buswire_Header method_return(buswire_Bytes signature) {
+  return (buswire_Header){
+    .kind = buswire_Kind_method_return, .serial = 2, .reply_serial = {true, 1}, .signature = signature};
+}
+
+static inline buswire_U8List must_encode(buswire_Header header, const buswire_Value *values, size_t count) {
+  buswire_U8ListOrRefusal result = buswire_encode(&header, (buswire_ValueSlice){values, count});
+  CHECK(result.kind == buswire_U8ListOrRefusal_ok);
+  return result.ok;
+}
+
+static inline buswire_Message must_decode(buswire_U8List bytes) {
+  buswire_MessageOrRefusal result = buswire_decode(bytes_of(bytes), 0, UINT32_MAX);
+  CHECK(result.kind == buswire_MessageOrRefusal_ok);
+  return result.ok;
+}

@@ -1,0 +1,152 @@
+// Tests what only the built library shows: how values cross to C, its stack, and its largest inputs.
+#include <pthread.h>
+#include <time.h>
+#include "check.h"
+
+static double now(void) {
+  struct timespec time;
+  clock_gettime(CLOCK_MONOTONIC, &time);
+  return (double)time.tv_sec + (double)time.tv_nsec / 1e9;
+}
+
+static bool says(buswire_Refusal refusal, const char *expected) {
+  buswire_Text text = buswire_Refusal_describe(&refusal);
+  bool is_same = text.size == strlen(expected) && memcmp(text.data, expected, text.size) == 0;
+  if (!is_same) fprintf(stderr, "it says: %.*s\n", (int)text.size, text.data);
+  buswire_drop_Text(&text);
+  return is_same;
+}
+
+static buswire_Refusal must_refuse(buswire_Bytes signature, const buswire_Value *values, size_t count) {
+  buswire_Header header = method_return(signature);
+  buswire_U8ListOrRefusal result = buswire_encode(&header, (buswire_ValueSlice){values, count});
+  CHECK(result.kind == buswire_U8ListOrRefusal_failed);
+  return result.failed;
+}
+
+static void bad_text_is_refused_without_stopping(void) {
+  CHECK(says(must_refuse(TEXT("s"), &VALUE(string, TEXT("\xff")), 1),
+             "a string has a zero byte, or isn't UTF-8 (at value 0)"));
+  CHECK(says(must_refuse(TEXT("\xff"), NULL, 0), "a type signature is malformed (signature)"));
+}
+
+static void a_string_is_a_c_string_inside_the_message(void) {
+  buswire_U8List bytes = must_encode(method_return(TEXT("s")), &VALUE(string, TEXT("quiet")), 1);
+  buswire_Message message = must_decode(bytes);
+  CHECK(message.values.data[0].string.data == bytes.data + bytes.size - sizeof "quiet");
+  CHECK(strcmp((const char *)message.values.data[0].string.data, "quiet") == 0);
+  buswire_drop_Message(&message);
+  buswire_drop_U8List(&bytes);
+}
+
+static void *round_trip_deepest(void *unused) {
+  buswire_Value values[65] = {[64] = VALUE(signature, TEXT("aaaaaaaaaaaaaaaaaaaaaaaaaaaaaaaai"))};
+  for (uint32_t i = 0; i < 64; i++) values[i] = VALUE(variant, {i < 63 ? TEXT("v") : TEXT("g"), 64 - i});
+
+  for (int round = 0; round < 1000; round++) {
+    buswire_U8List bytes = must_encode(method_return(TEXT("v")), values, COUNT(values));
+    buswire_Message message = must_decode(bytes);
+    CHECK(message.values.size == 65 && same_bytes(message.values.data[64].signature, values[64].signature));
+    buswire_drop_Message(&message);
+    buswire_drop_U8List(&bytes);
+  }
+  return unused;
+}
+
+static void threads_with_small_stacks_take_the_deepest_message(void) {
+  pthread_attr_t small;
+  pthread_t threads[4];
+  CHECK(pthread_attr_init(&small) == 0 && pthread_attr_setstacksize(&small, 512 << 10) == 0);
+  for (int i = 0; i < 4; i++) CHECK(pthread_create(&threads[i], &small, round_trip_deepest, NULL) == 0);
+  for (int i = 0; i < 4; i++) CHECK(pthread_join(threads[i], NULL) == 0);
+}
+
+// Encodes, decodes and encodes again, prints the times, and returns the message's size.
+static size_t round_trip(buswire_Bytes signature, const buswire_Value *values, size_t count) {
+  double start = now();
+  buswire_U8List bytes = must_encode(method_return(signature), values, count);
+  double encoded = now();
+  buswire_Message message = must_decode(bytes);
+  printf("%-6s %9zu bytes, %8zu values: encoded in %3.0f ms, decoded in %3.0f ms\n", signature.data,
+         bytes.size, count, (encoded - start) * 1e3, (now() - encoded) * 1e3);
+
+  CHECK(message.values.size == count);
+  buswire_U8List again = must_encode(message.header, message.values.data, count);
+  CHECK(same_bytes(bytes_of(again), bytes_of(bytes)));
+
+  size_t size = bytes.size;
+  buswire_drop_U8List(&again);
+  buswire_drop_Message(&message);
+  buswire_drop_U8List(&bytes);
+  return size;
+}
+
+static void the_largest_sizes_fit_and_no_more(void) {
+  enum { MESSAGE = 128 << 20, ARRAY = 64 << 20 };
+  uint8_t *letters = malloc(MESSAGE);
+  CHECK(letters);
+  memset(letters, 'a', MESSAGE);
+
+  // The header takes 32 bytes, a length 4 and a terminator 1.
+  CHECK(round_trip(TEXT("s"), &VALUE(string, {letters, MESSAGE - 37}), 1) == MESSAGE);
+  CHECK(must_refuse(TEXT("s"), &VALUE(string, {letters, MESSAGE - 36}), 1).reason == buswire_Reason_message_too_long);
+  CHECK(round_trip(TEXT("ay"), &VALUE(bytes, {letters, ARRAY}), 1) == ARRAY + 36);
+  CHECK(must_refuse(TEXT("ay"), &VALUE(bytes, {letters, ARRAY + 1}), 1).reason == buswire_Reason_array_too_long);
+  free(letters);
+}
+
+// Fills an array of the largest size with copies of one element, which takes `stride` bytes.
+static void largest_array(buswire_Bytes signature, const buswire_Value *element, size_t nodes, size_t stride) {
+  size_t count = buswire_max_array_size / stride * nodes;
+  buswire_Value *values = malloc((count + 1) * sizeof *values);
+  CHECK(values);
+  values[0] = VALUE(array, (uint32_t)count);
+  for (size_t i = 0; i < count; i++) values[i + 1] = element[i % nodes];
+  CHECK(round_trip(signature, values, count + 1) > buswire_max_array_size);
+  free(values);
+}
+
+static void time_a_usual_call(void) {
+  enum { ROUNDS = 200000 };
+  buswire_Header call = {
+    .kind = buswire_Kind_method_call,
+    .serial = 7,
+    .path = {true, TEXT("/org/example/Power")},
+    .interface = {true, TEXT("org.freedesktop.DBus.Properties")},
+    .member = {true, TEXT("Set")},
+    .destination = {true, TEXT("org.example.Power")},
+    .sender = {true, TEXT(":1.42")},
+    .signature = TEXT("ssv"),
+  };
+  buswire_Value values[] = {VALUE(string, TEXT("org.example.Power")), VALUE(string, TEXT("ChargeLimit")),
+                            VALUE(variant, {TEXT("u"), 1}), VALUE(uint32, 80)};
+  buswire_U8List bytes = must_encode(call, values, COUNT(values));
+
+  double start = now();
+  for (int round = 0; round < ROUNDS; round++) {
+    buswire_U8List again = must_encode(call, values, COUNT(values));
+    buswire_drop_U8List(&again);
+  }
+  double encoded = now();
+  for (int round = 0; round < ROUNDS; round++) {
+    buswire_Message message = must_decode(bytes);
+    buswire_drop_Message(&message);
+  }
+  printf("a call of %zu bytes: encoded in %.0f ns, decoded in %.0f ns\n", bytes.size,
+         (encoded - start) * 1e9 / ROUNDS, (now() - encoded) * 1e9 / ROUNDS);
+  buswire_drop_U8List(&bytes);
+}
+
+int main(void) {
+  _Static_assert(sizeof(buswire_Value) == 32, "the documents give this as the cost of a value");
+  bad_text_is_refused_without_stopping();
+  a_string_is_a_c_string_inside_the_message();
+  threads_with_small_stacks_take_the_deepest_message();
+  the_largest_sizes_fit_and_no_more();
+
+  buswire_Value entry[] = {VALUE(dict_entry, 3), VALUE(string, TEXT("stop")), VALUE(variant, {TEXT("u"), 1}),
+                           VALUE(uint32, 80)};
+  largest_array(TEXT("at"), &VALUE(uint64, 5), 1, 8);
+  largest_array(TEXT("a{sv}"), entry, COUNT(entry), 16);
+  time_a_usual_call();
+}
