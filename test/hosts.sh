@@ -1,11 +1,12 @@
 #!/bin/sh
-# Builds the library for C, and runs the programs that call it. It runs in the package's folder.
 set -eu
+# Builds the library for C, and runs the programs that call it. It runs in the package's folder.
 
 stet build --lib c buswire.stet -o dist/c
-compile() {
-  cc -O2 -Wall -Wextra -Werror -iquote dist/c "$1" dist/c/libbuswire.a -pthread -o "$2"
-}
+compile() { cc -O2 -Wall -Wextra -Werror -iquote dist/c "$@" dist/c/libbuswire.a -pthread; }
 
-compile test/interface.c dist/interface
+compile test/interface.c -o dist/interface
 dist/interface
+
+compile test/libdbus.c -l:libdbus-1.so.3 -o dist/libdbus
+dist/libdbus

@@ -1,0 +1,215 @@
+// Damages messages at random, and checks that this library and libdbus, the standard's reference,
+// accept the same ones and find the same fields and values in them.
+#include "check.h"
+
+// The part of libdbus that's used here, so that its headers needn't be installed.
+typedef struct DBusMessage DBusMessage;
+typedef struct { void *opaque[16]; } DBusMessageIter;
+DBusMessage *dbus_message_demarshal(const void *bytes, int size, void *error);
+int dbus_message_demarshal_bytes_needed(const void *bytes, int size);
+void dbus_message_unref(DBusMessage *);
+int dbus_message_get_type(DBusMessage *);
+uint32_t dbus_message_get_serial(DBusMessage *), dbus_message_get_reply_serial(DBusMessage *),
+  dbus_message_get_no_reply(DBusMessage *), dbus_message_get_auto_start(DBusMessage *),
+  dbus_message_get_allow_interactive_authorization(DBusMessage *);
+const char *dbus_message_get_path(DBusMessage *), *dbus_message_get_interface(DBusMessage *),
+  *dbus_message_get_member(DBusMessage *), *dbus_message_get_error_name(DBusMessage *),
+  *dbus_message_get_destination(DBusMessage *), *dbus_message_get_sender(DBusMessage *),
+  *dbus_message_get_signature(DBusMessage *);
+uint32_t dbus_message_iter_init(DBusMessage *, DBusMessageIter *), dbus_message_iter_next(DBusMessageIter *);
+int dbus_message_iter_get_arg_type(DBusMessageIter *), dbus_message_iter_get_element_type(DBusMessageIter *);
+void dbus_message_iter_recurse(DBusMessageIter *, DBusMessageIter *inside);
+void dbus_message_iter_get_basic(DBusMessageIter *, void *value);
+void dbus_message_iter_get_fixed_array(DBusMessageIter *, void *data, int *count);
+
+static const char letters[] = {
+  [buswire_Value_byte] = 'y',       [buswire_Value_boolean] = 'b',    [buswire_Value_int16] = 'n',
+  [buswire_Value_uint16] = 'q',     [buswire_Value_int32] = 'i',      [buswire_Value_uint32] = 'u',
+  [buswire_Value_int64] = 'x',      [buswire_Value_uint64] = 't',     [buswire_Value_float64] = 'd',
+  [buswire_Value_descriptor] = 'h', [buswire_Value_string] = 's',     [buswire_Value_object_path] = 'o',
+  [buswire_Value_signature] = 'g',  [buswire_Value_bytes] = 'a',      [buswire_Value_array] = 'a',
+  [buswire_Value_structure] = 'r',  [buswire_Value_dict_entry] = 'e', [buswire_Value_variant] = 'v',
+};
+
+static bool same_text(buswire_Bytes ours, const char *theirs) {
+  return same_bytes(ours, (buswire_Bytes){(const uint8_t *)theirs, strlen(theirs)});
+}
+
+static bool same_field(buswire_BytesOrNone ours, const char *theirs) {
+  return ours.is_some ? theirs && same_text(ours.value, theirs) : !theirs;
+}
+
+static bool same_header(const buswire_Header *ours, DBusMessage *theirs) {
+  return ours->kind + 1 == dbus_message_get_type(theirs) && ours->serial == dbus_message_get_serial(theirs)
+    && !(ours->flags & buswire_no_reply_expected) == !dbus_message_get_no_reply(theirs)
+    && !(ours->flags & buswire_no_auto_start) == !!dbus_message_get_auto_start(theirs)
+    && !(ours->flags & buswire_allow_interactive_authorization)
+         == !dbus_message_get_allow_interactive_authorization(theirs)
+    && (ours->reply_serial.is_some ? ours->reply_serial.value : 0) == dbus_message_get_reply_serial(theirs)
+    && same_field(ours->path, dbus_message_get_path(theirs))
+    && same_field(ours->interface, dbus_message_get_interface(theirs))
+    && same_field(ours->member, dbus_message_get_member(theirs))
+    && same_field(ours->error_name, dbus_message_get_error_name(theirs))
+    && same_field(ours->destination, dbus_message_get_destination(theirs))
+    && same_field(ours->sender, dbus_message_get_sender(theirs))
+    && same_text(ours->signature, dbus_message_get_signature(theirs));
+}
+
+static bool same_values(const buswire_Value *ours, size_t count, DBusMessageIter *theirs);
+
+static bool same_value(const buswire_Value *ours, DBusMessageIter *theirs) {
+  int letter = letters[ours->kind];
+  if (letter != dbus_message_iter_get_arg_type(theirs)) return false;
+
+  if (strchr("arev", letter)) {
+    DBusMessageIter inside;
+    dbus_message_iter_recurse(theirs, &inside);
+    if (ours->kind != buswire_Value_bytes) return same_values(ours + 1, buswire_Value_descendants(ours), &inside);
+    if (dbus_message_iter_get_element_type(theirs) != 'y') return false;
+
+    const uint8_t *data;
+    int size;
+    dbus_message_iter_get_fixed_array(&inside, &data, &size);
+    return same_bytes(ours->bytes, (buswire_Bytes){data, (size_t)size});
+  }
+
+  union { uint64_t widest; uint32_t boolean; const char *text; } basic;
+  dbus_message_iter_get_basic(theirs, &basic);
+  if (strchr("sog", letter)) return same_text(ours->string, basic.text);
+  if (letter == 'b') return ours->boolean == basic.boolean;
+
+  size_t size = letter == 'y' ? 1 : strchr("nq", letter) ? 2 : strchr("iu", letter) ? 4 : 8;
+  return memcmp(&ours->uint64, &basic, size) == 0;
+}
+
+static bool same_values(const buswire_Value *ours, size_t count, DBusMessageIter *theirs) {
+  size_t at = 0;
+  for (; at < count; at += 1 + buswire_Value_descendants(&ours[at])) {
+    if (!same_value(&ours[at], theirs)) return false;
+    dbus_message_iter_next(theirs);
+  }
+  return at == count && dbus_message_iter_get_arg_type(theirs) == 0;
+}
+
+// The refusals that libdbus is known not to make.
+static bool is_stricter_on_purpose(buswire_Refusal refusal, DBusMessage *theirs) {
+  if (refusal.reason == buswire_Reason_unknown_kind) return dbus_message_get_type(theirs) > 4;
+
+  // libdbus looks at a descriptor's index only when the program asks for it.
+  if (refusal.reason == buswire_Reason_missing_descriptor) return refusal.place.kind == buswire_Place_offset;
+
+  // It also takes names such as ":1" and ":.1", though the standard asks for two words.
+  if (refusal.reason != buswire_Reason_bad_name) return false;
+  const char *name = "";
+  if (refusal.place.field == buswire_Field_sender) name = dbus_message_get_sender(theirs);
+  if (refusal.place.field == buswire_Field_destination) name = dbus_message_get_destination(theirs);
+  return name[0] == ':' && (!strchr(name, '.') || name[1] == '.');
+}
+
+// libdbus has a header field of its own, number 10, which it requires to be an object path. To the
+// standard that's just an unknown field, so this asks libdbus about the message with 11 in its place.
+static DBusMessage *demarshal_without_field_10(buswire_Bytes bytes) {
+  uint8_t copy[bytes.size];
+  memcpy(copy, bytes.data, sizeof copy);
+  size_t header_end = 16 + copy[copy[0] == 'l' ? 12 : 15];
+  for (size_t at = 16; at < header_end; at += 8) if (copy[at] == 10) copy[at] = 11;
+  return dbus_message_demarshal(copy, (int)sizeof copy, NULL);
+}
+
+// Returns whether this library accepted the bytes.
+static bool compare(buswire_Bytes bytes) {
+  int size = (int)bytes.size;
+  bool is_whole = dbus_message_demarshal_bytes_needed(bytes.data, size) == size;
+  DBusMessage *theirs = is_whole ? dbus_message_demarshal(bytes.data, size, NULL) : NULL;
+  buswire_MessageOrRefusal ours = buswire_decode(bytes, 0, UINT32_MAX);
+
+  bool is_accepted = ours.kind == buswire_MessageOrRefusal_ok, agree;
+  if (is_accepted) {
+    DBusMessageIter body;
+    if (is_whole && !theirs) theirs = demarshal_without_field_10(bytes);
+    if (theirs) dbus_message_iter_init(theirs, &body);
+    agree = theirs && same_header(&ours.ok.header, theirs)
+      && same_values(ours.ok.values.data, ours.ok.values.size, &body);
+    buswire_drop_Message(&ours.ok);
+  } else {
+    agree = !theirs || is_stricter_on_purpose(ours.failed, theirs);
+  }
+
+  if (!agree) {
+    fprintf(stderr, "accepted by buswire: %d, and by libdbus: %d\n", is_accepted, theirs != NULL);
+    for (int i = 0; i < size; i++) fprintf(stderr, "%02x%s", bytes.data[i], i % 8 == 7 ? " " : "");
+    fputc('\n', stderr);
+  }
+  CHECK(agree);
+  if (theirs) dbus_message_unref(theirs);
+  return is_accepted;
+}
+
+static uint8_t damaged(uint8_t byte) {
+  static const char likely[] = "ybnqiuxtdhsogva(){}./:-";
+  switch (random() % 4) {
+    case 0: return (uint8_t)(byte + random() % 17 - 8);
+    case 1: return (uint8_t)(random() % 10);
+    case 2: return (uint8_t)likely[random() % sizeof likely];
+    default: return (uint8_t)random();
+  }
+}
+
+static void compare_damaged_copies(buswire_Bytes signature, const buswire_Value *values, size_t count) {
+  enum { ROUNDS = 250000 };
+  buswire_Header header = {
+    .serial = 1,
+    .path = {true, TEXT("/a/b")},
+    .interface = {true, TEXT("a.bc")},
+    .member = {true, TEXT("Do")},
+    .error_name = {true, TEXT("a.E")},
+    .reply_serial = {true, 2},
+    .destination = {true, TEXT("a.b-c")},
+    .sender = {true, TEXT(":1.2")},
+    .signature = signature,
+  };
+
+  int accepted = 0;
+  for (int round = 0; round < ROUNDS; round++) {
+    header.order = random() % 2;
+    header.kind = random() % 4;
+    buswire_U8List original = must_encode(header, values, count);
+    uint8_t copy[original.size];
+    memcpy(copy, original.data, sizeof copy);
+    buswire_drop_U8List(&original);
+
+    int changes = random() % 4;
+    for (int i = 0; i < changes; i++) {
+      size_t at = random() % sizeof copy;
+      copy[at] = damaged(copy[at]);
+    }
+
+    bool is_accepted = compare((buswire_Bytes){copy, sizeof copy});
+    CHECK(is_accepted || changes > 0);
+    accepted += is_accepted;
+  }
+  printf("libdbus agrees on %d copies of \"%s\", of which %d are valid\n", ROUNDS, signature.data, accepted);
+}
+
+#define COMPARE(signature, ...) \
+  compare_damaged_copies(TEXT(signature), (buswire_Value[]){__VA_ARGS__}, COUNT(((buswire_Value[]){__VA_ARGS__})))
+
+int main(void) {
+  COMPARE("ybnqiuxtdsog",
+    VALUE(byte, 1), VALUE(boolean, true), VALUE(int16, -2), VALUE(uint16, 3), VALUE(int32, -4), VALUE(uint32, 5),
+    VALUE(int64, -6), VALUE(uint64, 7), VALUE(float64, 8.5),
+    VALUE(string, TEXT("é€🔋")), VALUE(object_path, TEXT("/a/b")), VALUE(signature, TEXT("a{s(ai)}")));
+
+  COMPARE("a{sv}",
+    VALUE(array, 10),
+      VALUE(dict_entry, 3), VALUE(string, TEXT("a")), VALUE(variant, {TEXT("ay"), 1}), VALUE(bytes, TEXT("xyz")),
+      VALUE(dict_entry, 5), VALUE(string, TEXT("")), VALUE(variant, {TEXT("v"), 3}),
+        VALUE(variant, {TEXT("ab"), 2}), VALUE(array, 1), VALUE(boolean, false));
+
+  COMPARE("aaxa(yq)",
+    VALUE(array, 3), VALUE(array, 0), VALUE(array, 1), VALUE(int64, 0),
+    VALUE(array, 3), VALUE(structure, 2), VALUE(byte, 0), VALUE(uint16, 0));
+
+  // Zeros fit many types, so a damaged signature often still describes this body.
+  COMPARE("a(ii)a{yay}au", VALUE(array, 0), VALUE(array, 0), VALUE(array, 0));
+}
