@@ -10,3 +10,6 @@ dist/interface
 
 compile test/libdbus.c -l:libdbus-1.so.3 -o dist/libdbus
 dist/libdbus
+
+compile hosts/c/power.c -o dist/power
+hosts/c/demo.sh dist/power

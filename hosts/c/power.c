@@ -1,0 +1,228 @@
+// A small power service, org.example.Power, on the bus whose socket is its argument. It keeps the
+// socket and the descriptors, and leaves every message's bytes to the library. A real service would
+// also ask its access policy about each call's sender, at the top of `answer`.
+#define _GNU_SOURCE
+#include <err.h>
+#include <stdio.h>
+#include <stdlib.h>
+#include <string.h>
+#include <sys/socket.h>
+#include <sys/stat.h>
+#include <sys/un.h>
+#include <unistd.h>
+#include "buswire.h"
+
+// Linux passes at most 253 descriptors at a time.
+enum { MAX_VALUES = 1024, MAX_DESCRIPTORS = 253 };
+
+#define VALUE(type, ...) ((buswire_Value){.kind = buswire_Value_##type, .type = __VA_ARGS__})
+#define VALUES(...) \
+  ((buswire_ValueSlice){(buswire_Value[]){__VA_ARGS__}, sizeof((buswire_Value[]){__VA_ARGS__}) / sizeof(buswire_Value)})
+#define NO_VALUES ((buswire_ValueSlice){NULL, 0})
+
+typedef struct { uint32_t charge_limit; bool saves_power; } Settings;
+typedef struct { int items[MAX_DESCRIPTORS]; uint32_t count; } Descriptors;
+
+static int bus;
+static uint32_t last_serial;
+static Settings settings = {.charge_limit = 100};
+
+static buswire_Bytes text(const char *string) { return (buswire_Bytes){(const uint8_t *)string, strlen(string)}; }
+static buswire_BytesOrNone some(const char *string) { return (buswire_BytesOrNone){true, text(string)}; }
+
+static bool equals(buswire_Bytes bytes, const char *string) {
+  return bytes.size == strlen(string) && (bytes.size == 0 || memcmp(bytes.data, string, bytes.size) == 0);
+}
+
+static uint32_t next_serial(void) { return last_serial = last_serial % UINT32_MAX + 1; }
+
+static void log_refusal(buswire_Refusal refusal) {
+  buswire_Text why = buswire_Refusal_describe(&refusal);
+  warnx("refused: %.*s", (int)why.size, why.data);
+  buswire_drop_Text(&why);
+}
+
+// ---- The socket ----
+
+static void send_bytes(const uint8_t *data, size_t size) {
+  while (size > 0) {
+    ssize_t sent = send(bus, data, size, MSG_NOSIGNAL);
+    if (sent < 0) err(1, "send");
+    data += sent;
+    size -= (size_t)sent;
+  }
+}
+
+static void send_message(buswire_U8ListOrRefusal message) {
+  if (message.kind == buswire_U8ListOrRefusal_failed) {
+    log_refusal(message.failed);
+    return;
+  }
+  send_bytes(message.ok.data, message.ok.size);
+  buswire_drop_U8List(&message.ok);
+}
+
+// Reads exactly `size` bytes, so that the descriptors which come with them are never a later
+// message's. Returns false if the bus has gone.
+static bool receive(uint8_t *into, size_t size, Descriptors *descriptors) {
+  while (size > 0) {
+    union { struct cmsghdr aligned; char bytes[CMSG_SPACE(sizeof descriptors->items)]; } control;
+    struct msghdr packet = {.msg_iov = &(struct iovec){into, size}, .msg_iovlen = 1,
+                            .msg_control = &control, .msg_controllen = sizeof control};
+    ssize_t received = recvmsg(bus, &packet, MSG_CMSG_CLOEXEC);
+    if (received < 0) err(1, "recvmsg");
+    if (received == 0) return false;
+
+    struct cmsghdr *rights = CMSG_FIRSTHDR(&packet);
+    if (rights && rights->cmsg_level == SOL_SOCKET && rights->cmsg_type == SCM_RIGHTS) {
+      size_t count = (rights->cmsg_len - CMSG_LEN(0)) / sizeof(int);
+      if (count > MAX_DESCRIPTORS - descriptors->count) errx(1, "the bus sent too many descriptors");
+      memcpy(descriptors->items + descriptors->count, CMSG_DATA(rights), count * sizeof(int));
+      descriptors->count += (uint32_t)count;
+    }
+    into += received;
+    size -= (size_t)received;
+  }
+  return true;
+}
+
+static void call_bus(const char *member, const char *signature, buswire_ValueSlice values) {
+  buswire_Header header = {
+    .kind = buswire_Kind_method_call,
+    .serial = next_serial(),
+    .destination = some("org.freedesktop.DBus"),
+    .path = some("/org/freedesktop/DBus"),
+    .interface = some("org.freedesktop.DBus"),
+    .member = some(member),
+    .signature = text(signature),
+  };
+  send_message(buswire_encode(&header, values));
+}
+
+static void await_line(const char *start) {
+  Descriptors none = {0};
+  for (uint8_t letter = 0; letter != '\n';) {
+    if (!receive(&letter, 1, &none) || (*start && letter != *start++)) errx(1, "the bus refused the connection");
+  }
+}
+
+static void join_bus(const char *path) {
+  struct sockaddr_un address = {.sun_family = AF_UNIX};
+  if (strlen(path) >= sizeof address.sun_path) errx(1, "the socket's path is too long");
+  strcpy(address.sun_path, path);
+  bus = socket(AF_UNIX, SOCK_STREAM | SOCK_CLOEXEC, 0);
+  if (bus < 0 || connect(bus, (struct sockaddr *)&address, sizeof address) < 0) err(1, "%s", path);
+
+  static const uint8_t greeting[] = "\0AUTH EXTERNAL\r\nDATA\r\nNEGOTIATE_UNIX_FD\r\nBEGIN\r\n";
+  send_bytes(greeting, sizeof greeting - 1);
+  await_line("DATA");
+  await_line("OK");
+  await_line("AGREE_UNIX_FD");
+  call_bus("Hello", "", NO_VALUES);
+  call_bus("RequestName", "su", VALUES(VALUE(string, text("org.example.Power")), VALUE(uint32, 0)));
+}
+
+// ---- The methods ----
+
+static void reply(const buswire_Header *call, const char *signature, buswire_ValueSlice values) {
+  buswire_Reply result = {.serial = next_serial(), .signature = text(signature)};
+  if (buswire_expects_reply(call)) send_message(buswire_encode_reply(call, &result, values));
+}
+
+static void reply_error(const buswire_Header *call, const char *name, const char *why) {
+  buswire_Reply error = {.serial = next_serial(), .error_name = some(name), .signature = text("s")};
+  if (buswire_expects_reply(call)) send_message(buswire_encode_reply(call, &error, VALUES(VALUE(string, text(why)))));
+}
+
+// GetSettings() -> a{sv}
+static void get_settings(const buswire_Header *call) {
+  reply(call, "a{sv}", VALUES(
+    VALUE(array, 8),
+      VALUE(dict_entry, 3), VALUE(string, text("ChargeLimit")),
+        VALUE(variant, {text("u"), 1}), VALUE(uint32, settings.charge_limit),
+      VALUE(dict_entry, 3), VALUE(string, text("SavesPower")),
+        VALUE(variant, {text("b"), 1}), VALUE(boolean, settings.saves_power)));
+}
+
+// Configure(a{sv}), which passes over settings that it doesn't know, however deep they are.
+static void configure(const buswire_Header *call, buswire_ValueList values) {
+  Settings wanted = settings;
+  bool is_valid = true;
+  for (size_t entry = 1; is_valid && entry < values.size; entry += 1 + buswire_Value_descendants(&values.data[entry])) {
+    buswire_Bytes name = values.data[entry + 1].string;
+    const buswire_Value *value = &values.data[entry + 3];  // This is inside the variant.
+    if (equals(name, "ChargeLimit")) {
+      is_valid = value->kind == buswire_Value_uint32 && value->uint32 <= 100;
+      if (is_valid) wanted.charge_limit = value->uint32;
+    } else if (equals(name, "SavesPower")) {
+      is_valid = value->kind == buswire_Value_boolean;
+      if (is_valid) wanted.saves_power = value->boolean;
+    }
+  }
+
+  if (is_valid) {
+    settings = wanted;
+    reply(call, "", NO_VALUES);
+  } else {
+    reply_error(call, "org.freedesktop.DBus.Error.InvalidArgs", "That setting isn't possible.");
+  }
+}
+
+// MeasureFirmware(h) -> x
+static void measure_firmware(const buswire_Header *call, int file) {
+  struct stat status;
+  if (fstat(file, &status) == 0) reply(call, "x", VALUES(VALUE(int64, status.st_size)));
+  else reply_error(call, "org.freedesktop.DBus.Error.IOError", "That file can't be measured.");
+}
+
+// A decoded call always has a path and a member, but needn't have an interface.
+static bool is_method(const buswire_Header *call, const char *member, const char *signature) {
+  return equals(call->path.value, "/org/example/Power")
+    && (!call->interface.is_some || equals(call->interface.value, "org.example.Power"))
+    && equals(call->member.value, member) && equals(call->signature, signature);
+}
+
+// Once the signature matches, the tree is known to have that shape, and a descriptor to be in range.
+static void answer(const buswire_Header *call, buswire_ValueList values, const Descriptors *descriptors) {
+  if (is_method(call, "GetSettings", "")) get_settings(call);
+  else if (is_method(call, "Configure", "a{sv}")) configure(call, values);
+  else if (is_method(call, "MeasureFirmware", "h")) measure_firmware(call, descriptors->items[values.data[0].descriptor]);
+  else reply_error(call, "org.freedesktop.DBus.Error.UnknownMethod", "There's no such method.");
+}
+
+// Handles one message, or returns false if the bus has gone.
+static bool serve(void) {
+  Descriptors descriptors = {0};
+  uint8_t prefix[buswire_prefix_size];
+  if (!receive(prefix, sizeof prefix, &descriptors)) return false;
+
+  buswire_IntOrRefusal measured = buswire_message_size((buswire_Bytes){prefix, sizeof prefix});
+  if (measured.kind == buswire_IntOrRefusal_failed) {
+    log_refusal(measured.failed);
+    errx(1, "the next message can't be found");
+  }
+
+  size_t size = (size_t)measured.ok;
+  uint8_t *bytes = malloc(size);
+  if (!bytes) err(1, "malloc");
+  memcpy(bytes, prefix, sizeof prefix);
+  if (!receive(bytes + sizeof prefix, size - sizeof prefix, &descriptors)) errx(1, "the bus left partway through a message");
+
+  buswire_MessageOrRefusal message = buswire_decode((buswire_Bytes){bytes, size}, descriptors.count, MAX_VALUES);
+  if (message.kind == buswire_MessageOrRefusal_ok) {
+    if (message.ok.header.kind == buswire_Kind_method_call) answer(&message.ok.header, message.ok.values, &descriptors);
+    buswire_drop_Message(&message.ok);
+  } else {
+    log_refusal(message.failed);
+  }
+
+  free(bytes);  // The message pointed into these until now.
+  for (uint32_t i = 0; i < descriptors.count; i++) close(descriptors.items[i]);
+  return true;
+}
+
+int main(int argc, char **argv) {
+  if (argc != 2) errx(2, "usage: power BUS_SOCKET");
+  join_bus(argv[1]);
+  while (serve()) {}
+}
