@@ -4,6 +4,7 @@ must not panic
 
 import ./header { Field, Header, Kind, prefix_size }
 import ./input { Input }
+import ./layout
 import ./reader
 import ./refusal { Reason, Refusal }
 import ./signature
@@ -41,6 +42,10 @@ export fn message_size(prefix: [u8]) -> Size fails Refusal {
 export fn decode(bytes: [u8], supplied_descriptors: u32, max_values: u32) -> Message fails Refusal {
   claim terminates
   claim if succeeds { result.values.size <= max_values }
+  claim if succeeds {
+    layout.has_body(bytes, result.header.order, result.header.signature)
+  }
+
   claim if succeeds { result.header.has_required_fields() }
   claim if succeeds { result.header.descriptor_count <= supplied_descriptors }
   claim if succeeds { are_safe(result.values, result.header.descriptor_count) }

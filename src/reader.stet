@@ -3,6 +3,7 @@
 must not panic
 
 import ./input { Input }
+import ./layout
 import ./refusal { Reason, Refusal }
 import ./signature { Type, is_tree }
 import ./value { Value, Variant, are_safe }
@@ -20,6 +21,10 @@ pub fn read_values(
   claim if succeeds { input.is_past(old input, 0) }
   claim if succeeds {
     result.size <= max_values and are_safe(result, descriptor_count)
+  }
+
+  claim if succeeds {
+    layout.fields_end(input.bytes, input.order, types, 0, types.size, old input.at, 64) == input.at
   }
 
   var reader = Reader { descriptor_count, max_values, keeps_values: true }
@@ -53,8 +58,17 @@ fn Reader.read_fields(
     input.is_past(old input, Int(first < end)) and @values.size >= old @values.size
   }
 
+  claim if succeeds {
+    layout.fields_end(input.bytes, input.order, types, first, end, old input.at, 64 - depth)
+      == input.at
+  }
+
+  spec whole = layout.fields_end(input.bytes, input.order, types, first, end, input.at, 64 - depth)
   var field = first
   while field < end {
+    invariant whole
+      == layout.fields_end(input.bytes, input.order, types, field, end, input.at, 64 - depth)
+
     @read_value(edit input, types, field, depth)
     field = types[field].end
   }
@@ -66,6 +80,10 @@ fn Reader.read_value(edit self, edit input: Input, types: [Type], index: Size, d
   decreases 3 * (max_nesting - depth) + 1
   claim if succeeds {
     input.is_past(old input, 1) and @values.size >= old @values.size
+  }
+
+  claim if succeeds {
+    layout.value_end(input.bytes, input.order, types, index, old input.at, 64 - depth) == input.at
   }
 
   start = input.at
@@ -98,6 +116,10 @@ fn Reader.read_container(edit self, edit input: Input, types: [Type], index: Siz
     input.is_past(old input, 1) and @values.size >= old @values.size
   }
 
+  claim if succeeds {
+    layout.value_end(input.bytes, input.order, types, index, old input.at, 64 - depth) == input.at
+  }
+
   start = input.at
   if depth == max_nesting { fail Reason.too_deep.at_offset(start) }
 
@@ -120,7 +142,15 @@ fn Reader.read_container(edit self, edit input: Input, types: [Type], index: Siz
     }
     :array => {
       var elements = input.array(types[inner].code.alignment)
-      while not elements.is_done() { @read_value(edit elements, types, inner, depth + 1) }
+      spec whole =
+        layout.is_filled(elements.bytes, input.order, types, inner, elements.at, 63 - depth)
+      while not elements.is_done() {
+        invariant whole
+          == layout.is_filled(elements.bytes, input.order, types, inner, elements.at, 63 - depth)
+
+        @read_value(edit elements, types, inner, depth + 1)
+      }
+
       :array(@count_after(slot))
     }
     else => {
