@@ -1,8 +1,63 @@
-// Reads and writes D-Bus messages for a daemon that's written in C. The C header has each export
-// of these modules, and of those that they import.
+// Reads and writes D-Bus messages for a daemon that's written in C. These are the calls that it
+// makes, and what each one promises.
 
 must not panic
 
-import ./src/decoder
+import ./src/decoder { Message }
 import ./src/encoder
-import ./src/reply
+import ./src/header { Header }
+import ./src/layout
+import ./src/refusal { Refusal }
+import ./src/reply as replies
+import ./src/value { Value, are_safe }
+
+// Returns the size of the message that starts with these bytes. It needs `prefix_size` of them.
+export fn message_size(prefix: [u8]) -> Size fails Refusal {
+  claim terminates
+  claim if succeeds { 16 <= result <= 1 << 27 }
+
+  decoder.message_size(prefix)
+}
+
+// Checks and decodes exactly one message, which arrived with `supplied_descriptors` descriptors.
+// `max_values` limits the size of its tree. The result points into `bytes`.
+export fn decode(bytes: [u8], supplied_descriptors: u32, max_values: u32) -> Message fails Refusal {
+  claim terminates
+  claim if succeeds { result.values.size <= max_values }
+  claim if succeeds { result.header.has_required_fields() }
+  claim if succeeds { result.header.descriptor_count <= supplied_descriptors }
+  claim if succeeds { are_safe(result.values, result.header.descriptor_count) }
+  claim if succeeds {
+    layout.has_body(bytes, result.header.order, result.header.signature)
+  }
+
+  decoder.decode(bytes, supplied_descriptors, max_values)
+}
+
+// Builds a message in the header's byte order. It has to meet all the rules that `decode` checks.
+// Send `descriptor_count` descriptors with it.
+export fn encode(header: Header, values: [Value]) -> List<u8> fails Refusal {
+  claim terminates
+  claim if succeeds { result.size <= 1 << 27 }
+  claim if succeeds { header.has_required_fields() }
+  claim if succeeds {
+    every value in values { value.is_safe(header.descriptor_count) }
+  }
+
+  encoder.encode(header, values)
+}
+
+// Whether this is a method call whose sender is waiting for an answer.
+export fn expects_reply(header: Header) -> Bool { replies.expects_reply(header) }
+
+// Builds a reply that's addressed to the call's sender, in the call's byte order.
+export fn encode_reply(call: Header, reply: replies.Reply, values: [Value]) -> List<u8>
+    fails Refusal {
+  claim terminates
+  claim if succeeds { result.size <= 1 << 27 }
+  claim if succeeds {
+    every value in values { value.is_safe(reply.descriptor_count) }
+  }
+
+  replies.encode_reply(call, reply, values)
+}

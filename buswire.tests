@@ -1,4 +1,3 @@
-import ./src/header { Header }
 import ./src/wire { ByteOrder }
 import ./tests/model
 
@@ -23,11 +22,11 @@ test "random trees are written and read as the model says, in either byte order"
   values = model.flatten(samples)
   for order in ByteOrder.all {
     body = model.marshal(samples, order is :big)
-    bytes = encoder.encode(signal(order, signature), values)
+    bytes = encode(signal(order, signature), values)
     expect bytes.ends_with(body)
     expect (if order is :big { bytes.be32(4) } else { bytes.le32(4) }) == u32(body.size)
 
-    message = decoder.decode(bytes, model.descriptor_count, u32(values.size))
+    message = decode(bytes, model.descriptor_count, u32(values.size))
     expect message.header == signal(order, signature)
     expect message.values == values
   }
@@ -40,25 +39,25 @@ test "a damaged body is refused, or is exactly the encoding of what's returned" 
   order: ByteOrder,
 ) {
   samples = model.random_body(seed)
-  original = encoder.encode(signal(order, model.signature_of(samples)), model.flatten(samples))
+  original = encode(signal(order, model.signature_of(samples)), model.flatten(samples))
   body_size = model.marshal(samples, order is :big).size
   for at in original.size - body_size..original.size {
     for change in [u8(1), 4, 0x80, 0xff] {
       var bytes = copy original
       bytes[at] = bytes[at] +% change
-      message = decoder.decode(bytes, model.descriptor_count, no_limit) catch _ { continue }
+      message = decode(bytes, model.descriptor_count, no_limit) catch _ { continue }
 
       // NaN is the one value that has many encodings.
       if message.values.any(value => value is :float64(number) and number.is_nan()) { continue }
-      expect encoder.encode(message.header, message.values) == bytes
+      expect encode(message.header, message.values) == bytes
     }
   }
 }
 
 test "a float keeps its bits, unless it's a NaN" {
   bits: u64 = each(1, 0x8000_0000_0000_0000, 0xfff0_0000_0000_0000, 0xfff0_0000_0000_0001)
-  var bytes = encoder.encode(signal(:big, "d"), [:float64(0.0)])
+  var bytes = encode(signal(:big, "d"), [:float64(0.0)])
   bytes.store_be64(bytes.size - 8, bits)
-  expect decoder.decode(bytes, model.descriptor_count, 1).values[0] is :float64(number)
+  expect decode(bytes, model.descriptor_count, 1).values[0] is :float64(number)
     and if bits == 0xfff0_0000_0000_0001 { number.is_nan() } else { number.bits() == bits }
 }

@@ -4,20 +4,16 @@ must not panic
 
 import ./header { Field, Header, Kind, prefix_size }
 import ./input { Input }
-import ./layout
 import ./reader
 import ./refusal { Reason, Refusal }
 import ./signature
-import ./value { Value, are_safe }
+import ./value { Value }
 import ./wire { ByteOrder, max_array_size, max_message_size }
 
 // The texts and byte arrays in it point into the bytes that it was decoded from.
 pub data Message { header: Header, values: List<Value> }
 
-// Returns the size of the message that starts with these bytes. It needs `prefix_size` of them.
-export fn message_size(prefix: [u8]) -> Size fails Refusal {
-  claim if succeeds { prefix.size >= 16 and 16 <= result <= 1 << 27 }
-
+pub fn message_size(prefix: [u8]) -> Size fails Refusal {
   if prefix.size < prefix_size { fail Reason.truncated.at_offset(prefix.size) }
   order = byte_order(prefix[0])
   if prefix[header.version_offset] != header.protocol_version {
@@ -37,19 +33,7 @@ export fn message_size(prefix: [u8]) -> Size fails Refusal {
   size
 }
 
-// Checks and decodes exactly one message, which arrived with `supplied_descriptors` descriptors.
-// `max_values` limits the memory that its tree can take, at 32 bytes for each value.
-export fn decode(bytes: [u8], supplied_descriptors: u32, max_values: u32) -> Message fails Refusal {
-  claim terminates
-  claim if succeeds { result.values.size <= max_values }
-  claim if succeeds {
-    layout.has_body(bytes, result.header.order, result.header.signature)
-  }
-
-  claim if succeeds { result.header.has_required_fields() }
-  claim if succeeds { result.header.descriptor_count <= supplied_descriptors }
-  claim if succeeds { are_safe(result.values, result.header.descriptor_count) }
-
+pub fn decode(bytes: [u8], supplied_descriptors: u32, max_values: u32) -> Message fails Refusal {
   size = message_size(bytes)
   if bytes.size < size { fail Reason.truncated.at_offset(bytes.size) }
   if bytes.size > size { fail Reason.trailing_bytes.at_offset(size) }

@@ -9,16 +9,7 @@ import ./signature
 import ./value { Value }
 import ./writer
 
-// Builds a message in the header's byte order. It has to meet all the rules that `decode` checks.
-// Send `descriptor_count` descriptors with it.
-export fn encode(header: Header, values: [Value]) -> List<u8> fails Refusal {
-  claim terminates
-  claim if succeeds { result.size <= 1 << 27 }
-  claim if succeeds { header.has_required_fields() }
-  claim if succeeds {
-    every value in values { value.is_safe(header.descriptor_count) }
-  }
-
+pub fn encode(header: Header, values: [Value]) -> List<u8> fails Refusal {
   header.check()
   body = signature.parse(header.signature) catch reason { fail reason.in_field(:signature) }
 

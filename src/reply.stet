@@ -17,18 +17,11 @@ pub data Reply {
   descriptor_count: u32 = 0,
 }
 
-// Whether this is a method call whose sender is waiting for an answer.
-export fn expects_reply(header: Header) -> Bool {
+pub fn expects_reply(header: Header) -> Bool {
   header.kind is :method_call and (header.flags & no_reply_expected) == 0
 }
 
-// Builds a reply that's addressed to the call's sender, in the call's byte order.
-export fn encode_reply(call: Header, reply: Reply, values: [Value]) -> List<u8> fails Refusal {
-  claim terminates
-  claim if succeeds {
-    every value in values { value.is_safe(reply.descriptor_count) }
-  }
-
+pub fn encode_reply(call: Header, reply: Reply, values: [Value]) -> List<u8> fails Refusal {
   // Two programs that answered each other's errors would never stop.
   if call.kind is not :method_call { fail Reason.not_a_call.at_offset(kind_offset) }
 
