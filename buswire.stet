@@ -20,7 +20,8 @@ export fn message_size(prefix: [u8]) -> Size fails Refusal {
 }
 
 // Checks and decodes exactly one message, which arrived with `supplied_descriptors` descriptors.
-// `max_values` limits the size of its tree. The result points into `bytes`.
+// `max_values` limits the size of its tree, and header fields that are unknown may have that many
+// values again. The result points into `bytes`.
 export fn decode(bytes: [u8], supplied_descriptors: u32, max_values: u32) -> Message fails Refusal {
   claim terminates
   claim if succeeds { result.values.size <= max_values }

@@ -39,7 +39,7 @@ pub fn decode(bytes: [u8], supplied_descriptors: u32, max_values: u32) -> Messag
   if bytes.size > size { fail Reason.trailing_bytes.at_offset(size) }
 
   var input = Input(bytes, byte_order(bytes[0]))
-  found = read_header(edit input, supplied_descriptors)
+  found = read_header(edit input, supplied_descriptors, max_values)
   found.check()
   if found.descriptor_count > supplied_descriptors {
     fail Reason.missing_descriptor.in_field(:descriptor_count)
@@ -66,7 +66,8 @@ fn kind_of(code: u8) -> Kind fails Refusal {
 const field_depth = 2
 
 // Reads up to the body. `message_size` has checked the byte order, the version and the body's size.
-fn read_header(edit input: Input, supplied_descriptors: u32) -> Header fails Refusal {
+fn read_header(edit input: Input, supplied_descriptors: u32, max_values: u32) -> Header
+    fails Refusal {
   from input
 
   _mark = input.byte()
@@ -78,6 +79,7 @@ fn read_header(edit input: Input, supplied_descriptors: u32) -> Header fails Ref
 
   var found = Header { order: input.order, kind, flags, serial }
   var is_seen = [false; Field.all.size]
+  var allowance = max_values
   var fields = input.array(8)
   while not fields.is_done() {
     fields.align(8)
@@ -91,7 +93,10 @@ fn read_header(edit input: Input, supplied_descriptors: u32) -> Header fails Ref
       is_seen[Int(field)] = true
       read_field(edit fields, field, edit found)
     } else {
-      reader.skip_variant(edit fields, supplied_descriptors, field_depth)
+      // An unknown field is checked and dropped. Its values are limited all the same, or a header
+      // full of nested structures could hold the daemon up for seconds.
+      ignored = reader.read_variant(edit fields, field_depth, supplied_descriptors, allowance)
+      allowance -= u32(ignored.size)
     }
   }
 

@@ -122,10 +122,16 @@ test "a header that doesn't count its descriptors has none" {
 
 test "an unknown field is checked, and then ignored" {
   bytes = method_return("7f02616200 000000 00000004 00000001")
-  expect decode(bytes, 0, 0).header
+  expect decode(bytes, 0, 3).header
     == Header { order: :big, kind: :method_return, serial: 2, reply_serial: 1 }
   expect reason_for(method_return("7f02616200 000000 00000004 00000002")) == :bad_boolean
   expect reason_for(method_return("7f016800 00000000")) == :missing_descriptor
+}
+
+test "unknown fields share one limit on their values, which is apart from the body's" {
+  bytes = method_return("7f017500 00000001 7f017500 00000002 08016700 047979797900", "01020304")
+  expect decode(bytes, 0, 4).values.size == 4
+  expect decode(bytes, 0, 3) fails Refusal { reason: :too_many_values, place: :offset(36) }
 }
 
 test "the header's own containers count toward an unknown field's nesting" {

@@ -27,20 +27,27 @@ pub fn read_values(
     layout.fields_end(input.bytes, input.order, types, 0, types.size, old input.at, 64) == input.at
   }
 
-  var reader = Reader { descriptor_count, max_values, keeps_values: true }
+  var reader = Reader { descriptor_count, max_values }
   reader.read_fields(edit input, types, 0, types.size, 0)
   reader.values
 }
 
-// Checks a variant that nobody will use, which is inside `depth` containers.
-pub fn skip_variant(edit input: Input, descriptor_count: u32, depth: Depth) fails Refusal {
-  claim if succeeds { input.is_past(old input, 1) }
+// Reads one variant, which is inside `depth` containers.
+pub fn read_variant(
+  edit input: Input,
+  depth: Depth,
+  descriptor_count: u32,
+  max_values: u32,
+) -> List<Value> fails Refusal {
+  from input
+  claim if succeeds { input.is_past(old input, 1) and result.size <= max_values }
 
-  var reader = Reader { descriptor_count, max_values: 0, keeps_values: false }
+  var reader = Reader { descriptor_count, max_values }
   reader.read_value(edit input, [Type { code: :variant, end: 1 }], 0, depth)
+  reader.values
 }
 
-type Reader { descriptor_count: u32, max_values: u32, keeps_values: Bool, values: List<Value> = [] }
+type Reader { descriptor_count: u32, max_values: u32, values: List<Value> = [] }
   claim @values.size <= @max_values and are_safe(@values, @descriptor_count)
 
 // Reads a value for each of the sibling types from `first` up to `end`.
@@ -164,19 +171,16 @@ fn Reader.read_container(edit self, edit input: Input, types: [Type], index: Siz
     }
   }
 
-  if @keeps_values { @values[slot] = container }
+  @values[slot] = container
 }
 
-inline fn Reader.count_after(self, slot: Size) -> u32 {
-  if @keeps_values { u32(@values.size - slot - 1) } else { 0 }
-}
+inline fn Reader.count_after(self, slot: Size) -> u32 { u32(@values.size - slot - 1) }
 
 inline fn Reader.add(edit self, value: Value, start: Size) fails Refusal {
   from value
 
   proved require value.is_safe(@descriptor_count) and value.descendants() == 0
 
-  if not @keeps_values { return }
   if @values.size >= @max_values { fail Reason.too_many_values.at_offset(start) }
   @values.push(value)
 }

@@ -86,14 +86,14 @@ test "the caller's limit counts containers too" {
   }
 }
 
-test "a variant that's skipped is still checked" {
+test "a variant can be read by itself" {
   last = each("01", "02")
   bytes = hex("02 6162 00 00000004 000000{last}")
   var input = Input(bytes, :big)
   if last == "01" {
-    skip_variant(edit input, 0, 0)
+    expect read_variant(edit input, 0, 0, 3) == [variant("ab", 2), :array(1), :boolean(true)]
     expect input.is_done()
   } else {
-    expect skip_variant(edit input, 0, 0) fails Refusal { reason: :bad_boolean, .. }
+    expect read_variant(edit input, 0, 0, 3) fails Refusal { reason: :bad_boolean, .. }
   }
 }

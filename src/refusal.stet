@@ -16,7 +16,7 @@ pub table Reason     | explanation: Str {
   bad_signature      | "a type signature is malformed"
   too_deep           | "containers are nested too deeply"
   missing_descriptor | "the message names a descriptor that wasn't supplied"
-  too_many_values    | "the body has more values than the caller allowed"
+  too_many_values    | "the message has more values than the caller allowed"
   bad_byte_order     | "the byte order isn't 'l' or 'B'"
   bad_version        | "the protocol version isn't 1"
   zero_kind          | "the message's kind is 0"

@@ -106,6 +106,45 @@ static void largest_array(buswire_Bytes signature, const buswire_Value *element,
   free(values);
 }
 
+static void store_le32(uint8_t *at, size_t number) {
+  for (int i = 0; i < 4; i++) at[i] = (uint8_t)(number >> 8 * i);
+}
+
+// Decodes a variant that's an array of nearly 64 MiB of zeros, in the body or in an unknown header
+// field. The work has to stop where the 1,000 values that are allowed run out.
+static void hostile_array(const char *type, bool is_in_header) {
+  static const uint8_t start[] = "l\2\0\1" "\0\0\0\0" "\2\0\0\0" "\17\0\0\0" "\5\1u\0\1\0\0\0" "\10\1g\0\1v\0";
+  uint8_t *bytes = calloc(buswire_max_array_size, 1);
+  CHECK(bytes);
+  memcpy(bytes, start, sizeof start);
+
+  size_t at = sizeof start, size = buswire_max_array_size;
+  if (is_in_header) bytes[at++] = 99;
+  bytes[at++] = (uint8_t)strlen(type);
+  strcpy((char *)bytes + at, type);
+  size_t length_at = (at + strlen(type) + 4) / 4 * 4;
+  size_t first = type[1] == '(' ? (length_at + 11) / 8 * 8 : length_at + 4;
+  store_le32(bytes + length_at, size - first);
+  if (is_in_header) store_le32(bytes + 12, size - 16);
+  else store_le32(bytes + 4, size - sizeof start);
+
+  buswire_MessageOrRefusal result = buswire_decode((buswire_Bytes){bytes, size}, 0, 1000);
+  CHECK(result.kind == buswire_MessageOrRefusal_failed && result.failed.reason == buswire_Reason_too_many_values);
+  CHECK(result.failed.place.offset < 10000);
+  free(bytes);
+}
+
+static void the_limit_on_values_stops_a_flood(void) {
+  char deep[] = "a((((((((((((((((((((((((((((((((yyyyyyyy))))))))))))))))))))))))))))))))";
+  char wide[256] = "aa(";
+  memset(wide + 3, 'y', 251);
+  wide[254] = ')';
+  for (int is_in_header = 0; is_in_header < 2; is_in_header++) {
+    hostile_array(deep, is_in_header);
+    hostile_array(wide, is_in_header);
+  }
+}
+
 static void time_a_usual_call(void) {
   enum { ROUNDS = 200000 };
   buswire_Header call = {
@@ -148,5 +187,6 @@ int main(void) {
                            VALUE(uint32, 80)};
   largest_array(TEXT("at"), &VALUE(uint64, 5), 1, 8);
   largest_array(TEXT("a{sv}"), entry, COUNT(entry), 16);
+  the_limit_on_values_stops_a_flood();
   time_a_usual_call();
 }

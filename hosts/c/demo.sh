@@ -44,7 +44,7 @@ expect "failed: Call failed: That setting isn't possible." \
 
 # This has more values than the service allows, so it's dropped.
 expect '' by_busctl --expect-reply=no Configure 'a{sv}' 2 SavesPower b true Fans au 2000 $(seq 2000)
-await grep 'refused: the body has more values than the caller allowed' log
+await grep 'refused: the message has more values than the caller allowed' log
 expect 'a{sv} 2 "ChargeLimit" u 80 "SavesPower" b false' by_busctl GetSettings
 
 printf 12345 >firmware
