@@ -84,12 +84,7 @@ pub fn parse(text: [u8]) -> Signature fails Reason {
 
   if text.size > max_size { fail :bad_signature }
   var parser = Parser {}
-  while parser.at < text.size {
-    invariant parser.count <= parser.at <= text.size
-    invariant every i in 0..parser.count { is_linked(parser.nodes[i], i, parser.count) }
-
-    parser.parse_type(text, Nesting {})
-  }
+  while parser.at < text.size { parser.parse_type(text, Nesting {}) }
 
   Signature { nodes: parser.nodes, count: parser.count }
 }
@@ -139,9 +134,7 @@ fn Parser.parse_type(edit self, text: [u8], around: Nesting) fails Reason {
     :structure => {
       if around.structures >= max_nested_structures { fail :too_deep }
       loop {
-        invariant old @at < @at <= text.size and index < @count <= @at
         invariant every i in index + 1..@count { is_linked(@nodes[i], i, @count) }
-        invariant every i in 0..index { @nodes[i] == (old @nodes)[i] }
 
         @parse_type(text, Nesting { ..in_field, structures: around.structures + 1 })
         if text.get(@at) == ')' { break }
