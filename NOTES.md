@@ -2,8 +2,8 @@
 
 ## Open questions
 - **Are spare descriptors an error?** SPEC.md refuses only a descriptor that wasn't supplied. A daemon that reads a stream may already hold the next message's descriptors, so more than the header declares are accepted, but the body can't name them. A daemon that reads exactly one message at a time has to close any spare ones.
-- **What should become of a kind of message that D-Bus may add later?** The standard says to ignore it. It's refused with a reason of its own, `unknown_kind`, so that the daemon can drop the message and keep the connection.
-- **How much memory may one message take?** A legal message of 128 MiB can have a tree of many gigabytes, and SPEC.md gives no budget. So the daemon says in each call how many values it will take.
+- **What should become of a kind of message that D-Bus may add later?** The standard says to ignore it. It's refused with a reason of its own, `unknown_kind`, so that the daemon can drop the message and keep the connection. A refusal has no header, so that's only safe for a daemon that reads one message at a time, and so knows which descriptors to close.
+- **How much memory may one message take?** A legal message of 128 MiB can have a tree of many gigabytes, and SPEC.md gives no budget. So the daemon says in each call how many values it will take. A call with more is refused without its header, so it gets no reply, and its sender times out.
 
 ## Rules that must always hold
 1. No message, however hostile, crashes or hangs the daemon, or gives it more values than it allowed.
@@ -13,3 +13,15 @@
 5. A message that names a descriptor that wasn't supplied is refused.
 6. Bad padding, lengths, text or nesting never reach the daemon, and a well-formed message always does.
 7. What the library writes is a well-formed message that reads back as the values it was given.
+
+## Other rules
+- The limits are the D-Bus standard's: 128 MiB for a message, 64 MiB for an array, 255 bytes for a name or a signature, and 32 nested arrays and 32 nested structures in one signature.
+- At most 64 containers are open at once. Variants and dictionary entries count, and so does an array that's empty or holds only numbers.
+- A header field that's given twice is refused, and so is a serial or a reply serial of 0.
+- An unknown header field is checked and dropped. All such fields together may have as many values as the daemon allows the body. Field 10 is unknown here, though libdbus has a use for it.
+- Unknown flags are kept. A known field that the message's kind doesn't need is checked and kept.
+- The path /org/freedesktop/DBus/Local and the interface org.freedesktop.DBus.Local are refused, as the standard reserves them.
+- Unlike libdbus, the library refuses a unique name with fewer than two words or an empty one, such as ":1", an unknown kind, and a descriptor index that's out of range.
+- A float keeps its bits, except that every NaN becomes the same NaN.
+- An array of bytes has to be given to the encoder as one `bytes` node, as the decoder gives it.
+- A reply has the call's byte order and the flag that says it needs no answer. Only a method call can be replied to, and a reply is built even if the call said that it wants none.
