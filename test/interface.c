@@ -1,4 +1,5 @@
 // Tests what only the built library shows: how values cross to C, its stack, and its largest inputs.
+#include <endian.h>
 #include <pthread.h>
 #include <time.h>
 #include "check.h"
@@ -37,6 +38,29 @@ static void a_string_is_a_c_string_inside_the_message(void) {
   CHECK(strcmp((const char *)message.values.data[0].string.data, "quiet") == 0);
   buswire_drop_Message(&message);
   buswire_drop_U8List(&bytes);
+}
+
+// Stet code can't tell one NaN from another, so only C can see which bits it's given.
+static void a_nan_keeps_its_bits_until_it_is_encoded(uint64_t bits) {
+  const uint64_t standard_nan = 0x7ff8000000000000;
+  for (int is_big = 0; is_big < 2; is_big++) {
+    buswire_Header header = method_return(TEXT("d"));
+    header.order = is_big ? buswire_ByteOrder_big : buswire_ByteOrder_little;
+    buswire_U8List bytes = must_encode(header, &VALUE(float64, 0), 1);
+    uint64_t on_wire = is_big ? htobe64(bits) : htole64(bits);
+    memcpy(bytes.data + bytes.size - 8, &on_wire, 8);
+
+    buswire_Message message = must_decode(bytes);
+    CHECK(memcmp(&message.values.data[0].float64, &bits, 8) == 0);
+
+    buswire_U8List again = must_encode(header, message.values.data, 1);
+    memcpy(&on_wire, again.data + again.size - 8, 8);
+    CHECK((is_big ? be64toh(on_wire) : le64toh(on_wire)) == standard_nan);
+
+    buswire_drop_U8List(&again);
+    buswire_drop_Message(&message);
+    buswire_drop_U8List(&bytes);
+  }
 }
 
 static void *round_trip_deepest(void *unused) {
@@ -180,6 +204,8 @@ int main(void) {
   _Static_assert(sizeof(buswire_Value) == 32, "the documents give this as the cost of a value");
   bad_text_is_refused_without_stopping();
   a_string_is_a_c_string_inside_the_message();
+  a_nan_keeps_its_bits_until_it_is_encoded(0xfff0000000000001);  // A signaling one.
+  a_nan_keeps_its_bits_until_it_is_encoded(0x7ff8000000abcdef);  // A quiet one.
   threads_with_small_stacks_take_the_deepest_message();
   the_largest_sizes_fit_and_no_more();
 
