@@ -2,7 +2,8 @@
 set -eu
 # Builds the library for C, and runs the programs that call it. It runs in the package's folder.
 
-stet build --lib c buswire.stet -o dist/c
+# Only a release's header says how much stack the deepest message needs.
+stet release --no-tests --lib c buswire.stet -o dist/c
 compile() { cc -O2 -Wall -Wextra -Werror -iquote dist/c "$@" dist/c/libbuswire.a -pthread; }
 
 compile test/interface.c -o dist/interface

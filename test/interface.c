@@ -63,8 +63,14 @@ static void a_nan_keeps_its_bits_until_it_is_encoded(uint64_t bits) {
   }
 }
 
+#define TIMES_4(text) text text text text
+#define TIMES_32(text) TIMES_4(TIMES_4(text text))
+
+// The deepest signature, with 32 each of arrays, dictionary entries and structures, is parsed inside
+// 64 variants.
 static void *round_trip_deepest(void *unused) {
-  buswire_Value values[65] = {[64] = VALUE(signature, TEXT("aaaaaaaaaaaaaaaaaaaaaaaaaaaaaaaai"))};
+  buswire_Bytes deepest = TEXT(TIMES_32("a{y(") "y" TIMES_32(")}"));
+  buswire_Value values[65] = {[64] = VALUE(signature, deepest)};
   for (uint32_t i = 0; i < 64; i++) values[i] = VALUE(variant, {i < 63 ? TEXT("v") : TEXT("g"), 64 - i});
 
   for (int round = 0; round < 1000; round++) {
@@ -80,7 +86,7 @@ static void *round_trip_deepest(void *unused) {
 static void threads_with_small_stacks_take_the_deepest_message(void) {
   pthread_attr_t small;
   pthread_t threads[4];
-  CHECK(pthread_attr_init(&small) == 0 && pthread_attr_setstacksize(&small, 512 << 10) == 0);
+  CHECK(pthread_attr_init(&small) == 0 && pthread_attr_setstacksize(&small, buswire_stet_deepest_stack) == 0);
   for (int i = 0; i < 4; i++) CHECK(pthread_create(&threads[i], &small, round_trip_deepest, NULL) == 0);
   for (int i = 0; i < 4; i++) CHECK(pthread_join(threads[i], NULL) == 0);
 }
@@ -202,6 +208,7 @@ static void time_a_usual_call(void) {
 
 int main(void) {
   _Static_assert(sizeof(buswire_Value) == 32, "the documents give this as the cost of a value");
+  _Static_assert(buswire_stet_deepest_stack < 300 << 10, "the documents give this as enough stack");
   bad_text_is_refused_without_stopping();
   a_string_is_a_c_string_inside_the_message();
   a_nan_keeps_its_bits_until_it_is_encoded(0xfff0000000000001);  // A signaling one.
