@@ -21,7 +21,7 @@
 - An unknown header field is checked and dropped. All such fields together may have as many values as the daemon allows the body. Field 10 is unknown here, though libdbus has a use for it.
 - Unknown flags are kept. A known field that the message's kind doesn't need is checked and kept.
 - The path /org/freedesktop/DBus/Local and the interface org.freedesktop.DBus.Local are refused, as the standard reserves them.
-- Unlike libdbus, the library refuses a unique name with fewer than two words or an empty one, such as ":1", an unknown kind, and a descriptor index that's out of range.
+- Unlike libdbus, the library refuses a unique name with fewer than two words or an empty one, such as ":1", an unknown kind, and a descriptor index that's out of range. It also counts every array toward the limits on nesting, where libdbus overlooks some.
 - A decoded float has the bits that were sent, even if it's a NaN. An encoded one keeps its bits too, except that every NaN is written as 7ff8000000000000.
 - An array of bytes has to be given to the encoder as one `bytes` node, as the decoder gives it.
 - A reply has the call's byte order and the flag that says it needs no answer. Only a method call can be replied to, and a reply is built even if the call said that it wants none.

@@ -1,4 +1,5 @@
 // What the C tests share.
+#pragma once
 #include <stdio.h>
 #include <stdlib.h>
 #include <string.h>

@@ -1,11 +1,13 @@
 // Damages messages at random, and checks that this library and libdbus, the standard's reference,
 // accept the same ones and find the same fields and values in them.
+#include <endian.h>
+#include <unistd.h>
 #include "check.h"
+#include "random_message.h"
 
 // The part of libdbus that's used here, so that its headers needn't be installed.
 typedef struct DBusMessage DBusMessage;
 typedef struct { void *opaque[16]; } DBusMessageIter;
-DBusMessage *dbus_message_demarshal(const void *bytes, int size, void *error);
 int dbus_message_demarshal_bytes_needed(const void *bytes, int size);
 void dbus_message_unref(DBusMessage *);
 int dbus_message_get_type(DBusMessage *);
@@ -21,6 +23,68 @@ int dbus_message_iter_get_arg_type(DBusMessageIter *), dbus_message_iter_get_ele
 void dbus_message_iter_recurse(DBusMessageIter *, DBusMessageIter *inside);
 void dbus_message_iter_get_basic(DBusMessageIter *, void *value);
 void dbus_message_iter_get_fixed_array(DBusMessageIter *, void *data, int *count);
+char *dbus_message_iter_get_signature(DBusMessageIter *);
+void dbus_free(void *);
+uint32_t dbus_signature_validate(const char *signature, void *error);
+
+// dbus_message_demarshal can't be given descriptors, so this uses the loader that's behind it, which
+// libdbus exports for its own daemon.
+typedef struct DBusMessageLoader DBusMessageLoader;
+typedef struct DBusString DBusString;
+DBusMessageLoader *_dbus_message_loader_new(void);
+void _dbus_message_loader_get_buffer(DBusMessageLoader *, DBusString **, int *max_size, uint32_t *may_take_descriptors);
+uint32_t _dbus_string_append_len(DBusString *, const void *bytes, int size);
+void _dbus_message_loader_return_buffer(DBusMessageLoader *, DBusString *);
+uint32_t _dbus_message_loader_get_unix_fds(DBusMessageLoader *, int **descriptors, unsigned *max_count);
+void _dbus_message_loader_return_unix_fds(DBusMessageLoader *, int *descriptors, unsigned count);
+uint32_t _dbus_message_loader_queue_messages(DBusMessageLoader *);
+DBusMessage *_dbus_message_loader_pop_message(DBusMessageLoader *);
+void _dbus_message_loader_unref(DBusMessageLoader *);
+
+// libdbus gives a copy of a descriptor, and not its index. So each file's position is its index.
+static int files[MAX_DESCRIPTORS];
+
+static void open_files(void) {
+  for (int i = 0; i < MAX_DESCRIPTORS; i++) {
+    FILE *file = tmpfile();
+    CHECK(file);
+    files[i] = fileno(file);
+    CHECK(lseek(files[i], i, SEEK_SET) == i);
+  }
+}
+
+// Returns -1 if the message has no such descriptor.
+static off_t descriptor_index(DBusMessageIter *theirs) {
+  int copy;
+  dbus_message_iter_get_basic(theirs, &copy);
+  if (copy < 0) return -1;
+  off_t index = lseek(copy, 0, SEEK_CUR);
+  close(copy);
+  return index;
+}
+
+// Returns NULL if libdbus doesn't take the bytes as exactly one message.
+static DBusMessage *demarshal(buswire_Bytes bytes, uint32_t supplied) {
+  if (dbus_message_demarshal_bytes_needed(bytes.data, (int)bytes.size) != (int)bytes.size) return NULL;
+  DBusMessageLoader *loader = _dbus_message_loader_new();
+  CHECK(loader);
+
+  DBusString *buffer;
+  _dbus_message_loader_get_buffer(loader, &buffer, NULL, NULL);
+  CHECK(_dbus_string_append_len(buffer, bytes.data, (int)bytes.size));
+  _dbus_message_loader_return_buffer(loader, buffer);
+
+  int *descriptors;
+  unsigned room;
+  CHECK(_dbus_message_loader_get_unix_fds(loader, &descriptors, &room) && room >= supplied);
+  for (uint32_t i = 0; i < supplied; i++) CHECK((descriptors[i] = dup(files[i])) >= 0);
+  _dbus_message_loader_return_unix_fds(loader, descriptors, supplied);
+
+  CHECK(_dbus_message_loader_queue_messages(loader));
+  DBusMessage *message = _dbus_message_loader_pop_message(loader);
+  _dbus_message_loader_unref(loader);
+  return message;
+}
 
 static const char letters[] = {
   [buswire_Value_byte] = 'y',       [buswire_Value_boolean] = 'b',    [buswire_Value_int16] = 'n',
@@ -55,6 +119,13 @@ static bool same_header(const buswire_Header *ours, DBusMessage *theirs) {
     && same_text(ours->signature, dbus_message_get_signature(theirs));
 }
 
+static bool has_signature(DBusMessageIter *theirs, buswire_Bytes ours) {
+  char *signature = dbus_message_iter_get_signature(theirs);
+  bool is_same = same_text(ours, signature);
+  dbus_free(signature);
+  return is_same;
+}
+
 static bool same_values(const buswire_Value *ours, size_t count, DBusMessageIter *theirs);
 
 static bool same_value(const buswire_Value *ours, DBusMessageIter *theirs) {
@@ -64,6 +135,7 @@ static bool same_value(const buswire_Value *ours, DBusMessageIter *theirs) {
   if (strchr("arev", letter)) {
     DBusMessageIter inside;
     dbus_message_iter_recurse(theirs, &inside);
+    if (letter == 'v' && !has_signature(&inside, ours->variant.signature)) return false;
     if (ours->kind != buswire_Value_bytes) return same_values(ours + 1, buswire_Value_descendants(ours), &inside);
     if (dbus_message_iter_get_element_type(theirs) != 'y') return false;
 
@@ -72,6 +144,8 @@ static bool same_value(const buswire_Value *ours, DBusMessageIter *theirs) {
     dbus_message_iter_get_fixed_array(&inside, &data, &size);
     return same_bytes(ours->bytes, (buswire_Bytes){data, (size_t)size});
   }
+
+  if (letter == 'h') return ours->descriptor == descriptor_index(theirs);
 
   union { uint64_t widest; uint32_t boolean; const char *text; } basic;
   dbus_message_iter_get_basic(theirs, &basic);
@@ -91,12 +165,40 @@ static bool same_values(const buswire_Value *ours, size_t count, DBusMessageIter
   return at == count && dbus_message_iter_get_arg_type(theirs) == 0;
 }
 
+// The most arrays that are open at once in these well-formed types.
+static int nested_arrays(const char *types) {
+  int most = 0;
+  for (const char *at = types; *at; at++) {
+    int open = 0;
+    for (const char *outer = types; outer <= at; outer++) open += *outer == 'a' && after_type(outer) > at;
+    if (open > most) most = open;
+  }
+  return most;
+}
+
+static bool is_signature_with_33_arrays(buswire_Place place, buswire_Bytes bytes, DBusMessage *theirs) {
+  if (place.kind == buswire_Place_field) return nested_arrays(dbus_message_get_signature(theirs)) > 32;
+  size_t end = (size_t)place.offset + 1 + bytes.data[place.offset];
+  const char *types = (const char *)bytes.data + place.offset + 1;
+  return end < bytes.size && bytes.data[end] == 0 && dbus_signature_validate(types, NULL) && nested_arrays(types) > 32;
+}
+
+// The random message that's being compared, if there is one.
+static Draft draft;
+
 // The refusals that libdbus is known not to make.
-static bool is_stricter_on_purpose(buswire_Refusal refusal, DBusMessage *theirs) {
+static bool is_stricter_on_purpose(buswire_Refusal refusal, buswire_Bytes bytes, DBusMessage *theirs) {
   if (refusal.reason == buswire_Reason_unknown_kind) return dbus_message_get_type(theirs) > 4;
 
   // libdbus looks at a descriptor's index only when the program asks for it.
   if (refusal.reason == buswire_Reason_missing_descriptor) return refusal.place.kind == buswire_Place_offset;
+
+  // It limits a signature's arrays only where they're directly inside each other, and lets the 65th
+  // container be an array that's empty or holds only numbers.
+  if (refusal.reason == buswire_Reason_too_deep) {
+    return is_signature_with_33_arrays(refusal.place, bytes, theirs)
+      || (refusal.place.kind == buswire_Place_offset && (size_t)refusal.place.offset == draft.too_deep_array);
+  }
 
   // It also takes names such as ":1" and ":.1", though the standard asks for two words.
   if (refusal.reason != buswire_Reason_bad_name) return false;
@@ -106,38 +208,50 @@ static bool is_stricter_on_purpose(buswire_Refusal refusal, DBusMessage *theirs)
   return name[0] == ':' && (!strchr(name, '.') || name[1] == '.');
 }
 
-// libdbus has a header field of its own, number 10, which it requires to be an object path. To the
-// standard that's just an unknown field, so this asks libdbus about the message with 11 in its place.
-static DBusMessage *demarshal_without_field_10(buswire_Bytes bytes) {
-  uint8_t copy[bytes.size];
-  memcpy(copy, bytes.data, sizeof copy);
-  size_t header_end = 16 + copy[copy[0] == 'l' ? 12 : 15];
-  for (size_t at = 16; at < header_end; at += 8) if (copy[at] == 10) copy[at] = 11;
-  return dbus_message_demarshal(copy, (int)sizeof copy, NULL);
+static size_t fields_end(buswire_Bytes bytes) {
+  uint32_t length;
+  memcpy(&length, bytes.data + 12, 4);
+  return 16 + (bytes.data[0] == 'l' ? le32toh(length) : be32toh(length));
 }
 
-// Returns whether this library accepted the bytes.
-static bool compare(buswire_Bytes bytes) {
-  int size = (int)bytes.size;
-  bool is_whole = dbus_message_demarshal_bytes_needed(bytes.data, size) == size;
-  DBusMessage *theirs = is_whole ? dbus_message_demarshal(bytes.data, size, NULL) : NULL;
-  buswire_MessageOrRefusal ours = buswire_decode(bytes, 0, UINT32_MAX);
+// libdbus has a header field of its own, number 10, which it requires to be an object path. To the
+// standard that's just an unknown field, so this asks libdbus about the message with 11 in its place.
+// A 10 that's a length isn't changed, since the message would no longer be valid.
+static DBusMessage *demarshal_without_field_10(buswire_Bytes bytes, uint32_t supplied) {
+  uint8_t copy[bytes.size];
+  memcpy(copy, bytes.data, sizeof copy);
+  buswire_Bytes changed = {copy, sizeof copy};
+  for (size_t at = 16; at < fields_end(bytes); at += 8) {
+    if (copy[at] != 10) continue;
+    copy[at] = 11;
+    buswire_MessageOrRefusal ours = buswire_decode(changed, supplied, UINT32_MAX);
+    if (ours.kind == buswire_MessageOrRefusal_ok) buswire_drop_Message(&ours.ok);
+    else copy[at] = 10;
+  }
+  return demarshal(changed, supplied);
+}
+
+// Returns whether this library accepted the bytes, which came with `supplied` descriptors.
+static bool compare(buswire_Bytes bytes, uint32_t supplied) {
+  DBusMessage *theirs = demarshal(bytes, supplied);
+  buswire_MessageOrRefusal ours = buswire_decode(bytes, supplied, UINT32_MAX);
 
   bool is_accepted = ours.kind == buswire_MessageOrRefusal_ok, agree;
   if (is_accepted) {
     DBusMessageIter body;
-    if (is_whole && !theirs) theirs = demarshal_without_field_10(bytes);
+    if (!theirs) theirs = demarshal_without_field_10(bytes, supplied);
     if (theirs) dbus_message_iter_init(theirs, &body);
     agree = theirs && same_header(&ours.ok.header, theirs)
       && same_values(ours.ok.values.data, ours.ok.values.size, &body);
     buswire_drop_Message(&ours.ok);
   } else {
-    agree = !theirs || is_stricter_on_purpose(ours.failed, theirs);
+    agree = !theirs || is_stricter_on_purpose(ours.failed, bytes, theirs);
   }
 
   if (!agree) {
     fprintf(stderr, "accepted by buswire: %d, and by libdbus: %d\n", is_accepted, theirs != NULL);
-    for (int i = 0; i < size; i++) fprintf(stderr, "%02x%s", bytes.data[i], i % 8 == 7 ? " " : "");
+    if (!is_accepted) fprintf(stderr, "its reason is number %d\n", ours.failed.reason);
+    for (size_t i = 0; i < bytes.size; i++) fprintf(stderr, "%02x%s", bytes.data[i], i % 8 == 7 ? " " : "");
     fputc('\n', stderr);
   }
   CHECK(agree);
@@ -153,6 +267,16 @@ static uint8_t damaged(uint8_t byte) {
     case 2: return (uint8_t)likely[random() % sizeof likely];
     default: return (uint8_t)random();
   }
+}
+
+// Changes up to three bytes, and returns how many.
+static int damage(uint8_t *bytes, size_t size) {
+  int changes = random() % 4;
+  for (int i = 0; i < changes; i++) {
+    size_t at = random() % size;
+    bytes[at] = damaged(bytes[at]);
+  }
+  return changes;
 }
 
 static void compare_damaged_copies(buswire_Bytes signature, const buswire_Value *values, size_t count) {
@@ -178,17 +302,25 @@ static void compare_damaged_copies(buswire_Bytes signature, const buswire_Value 
     memcpy(copy, original.data, sizeof copy);
     buswire_drop_U8List(&original);
 
-    int changes = random() % 4;
-    for (int i = 0; i < changes; i++) {
-      size_t at = random() % sizeof copy;
-      copy[at] = damaged(copy[at]);
-    }
-
-    bool is_accepted = compare((buswire_Bytes){copy, sizeof copy});
+    int changes = damage(copy, sizeof copy);
+    bool is_accepted = compare((buswire_Bytes){copy, sizeof copy}, 0);
     CHECK(is_accepted || changes > 0);
     accepted += is_accepted;
   }
   printf("libdbus agrees on %d copies of \"%s\", of which %d are valid\n", ROUNDS, signature.data, accepted);
+}
+
+static void compare_random_messages(void) {
+  enum { ROUNDS = 1000000 };
+  int accepted = 0;
+  for (int round = 0; round < ROUNDS; round++) {
+    write_random_message(&draft);
+    damage(draft.bytes, draft.size);
+    uint32_t supplied = one_in(8) ? random() % (MAX_DESCRIPTORS + 1) : draft.descriptors;
+    accepted += compare((buswire_Bytes){draft.bytes, draft.size}, supplied);
+  }
+  printf("libdbus agrees on %d random messages, of which %d are valid\n", ROUNDS, accepted);
+  CHECK(accepted > ROUNDS / 8);
 }
 
 #define COMPARE(signature, ...) \
@@ -212,4 +344,7 @@ int main(void) {
 
   // Zeros fit many types, so a damaged signature often still describes this body.
   COMPARE("a(ii)a{yay}au", VALUE(array, 0), VALUE(array, 0), VALUE(array, 0));
+
+  open_files();
+  compare_random_messages();
 }
