@@ -3,6 +3,7 @@
 must not panic
 
 import ./refusal { Reason }
+import ./standard/grammar
 import ./wire { Alignment }
 
 // These limits are the D-Bus standard's.
@@ -81,10 +82,18 @@ pub fn Signature.types(self) -> [Type] {
 // Parses any number of complete types, as a message's body has.
 pub fn parse(text: [u8]) -> Signature fails Reason {
   claim if succeeds { text.size <= 255 }
+  claim grammar.types_of(text) == if succeeds { result.types() } else { none }
 
   if text.size > max_size { fail :bad_signature }
   var parser = Parser {}
-  while parser.at < text.size { parser.parse_type(text, Nesting {}) }
+  while parser.at < text.size {
+    spec rest = grammar.types_from(text, parser.at, parser.count)
+
+    invariant grammar.types_from(text, 0, 0)
+      == if rest is some(types) { parser.nodes[..parser.count] + types } else { none }
+
+    parser.parse_type(text, Nesting {})
+  }
 
   Signature { nodes: parser.nodes, count: parser.count }
 }
@@ -92,6 +101,7 @@ pub fn parse(text: [u8]) -> Signature fails Reason {
 // Parses exactly one complete type, as a variant has.
 pub fn parse_single(text: [u8]) -> Signature fails Reason {
   claim if succeeds { text.size <= 255 and result.types().size > 0 }
+  claim grammar.single_type_of(text) == if succeeds { result.types() } else { none }
 
   parsed = parse(text)
   if parsed.count == 0 or parsed.nodes[0].end != parsed.count { fail :bad_signature }
@@ -108,8 +118,18 @@ type Parser {
 type Nesting { arrays: u8 = 0, structures: u8 = 0, is_element: Bool = false }
 
 fn Parser.parse_type(edit self, text: [u8], around: Nesting) fails Reason {
+  spec expected =
+    grammar.type_at(text, old @at, old @count, around.arrays, around.structures, around.is_element)
+
   require @count <= @at <= text.size <= max_size
   decreases text.size - @at
+  claim succeeds == (expected is not none)
+  claim if expected is some(parsed) {
+    @at == parsed.end
+      and @count == old @count + parsed.types.size
+      and @nodes[old @count..@count] == parsed.types
+  }
+
   claim if succeeds { old @at < @at <= text.size and old @count < @count <= @at }
   claim if succeeds {
     every i in old @count..@count { is_linked(@nodes[i], i, @count) }
@@ -133,7 +153,12 @@ fn Parser.parse_type(edit self, text: [u8], around: Nesting) fails Reason {
     }
     :structure => {
       if around.structures >= max_nested_structures { fail :too_deep }
+      spec fields = grammar.fields_at(text, @at, @count, around.arrays, around.structures + 1)
       loop {
+        spec rest = grammar.fields_at(text, @at, @count, around.arrays, around.structures + 1)
+
+        invariant index < @count
+        invariant fields == grammar.joined(@nodes[index + 1..@count], rest)
         invariant every i in index + 1..@count { is_linked(@nodes[i], i, @count) }
 
         @parse_type(text, Nesting { ..in_field, structures: around.structures + 1 })
