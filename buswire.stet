@@ -6,9 +6,9 @@ must not panic
 import ./src/decoder { Message }
 import ./src/encoder
 import ./src/header { Header }
-import ./src/layout
 import ./src/refusal { Refusal }
 import ./src/reply as replies
+import ./src/standard/layout { Source }
 import ./src/value { Value, are_safe }
 
 // Returns the size of the message that starts with these bytes. It needs `prefix_size` of them.
@@ -29,7 +29,8 @@ export fn decode(bytes: [u8], supplied_descriptors: u32, max_values: u32) -> Mes
   claim if succeeds { result.header.descriptor_count <= supplied_descriptors }
   claim if succeeds { are_safe(result.values, result.header.descriptor_count) }
   claim if succeeds {
-    layout.has_body(bytes, result.header.order, result.header.signature)
+    source = Source { bytes, order: result.header.order }
+    identical(source.body(result.header.signature, result.header.descriptor_count), result.values)
   }
 
   decoder.decode(bytes, supplied_descriptors, max_values)

@@ -4,6 +4,9 @@ must not panic
 
 import ./refusal { Reason, Refusal }
 import ./signature
+import ./standard/grammar
+import ./standard/layout { FoundNumber, FoundText, Source }
+import ./standard/spelling
 import ./text
 import ./wire { Alignment, ByteOrder, Offset, max_array_size, max_message_size }
 
@@ -29,19 +32,24 @@ pub spec fn Input.is_past(self, before: Input, count: Int) -> Bool {
   @bytes == before.bytes and @order == before.order and @at >= before.at + count
 }
 
+pub spec fn Input.source(self) -> Source { Source { bytes: @bytes, order: @order } }
+
+// What the standard says comes next.
+pub spec fn Input.next_number(self, width: Int) -> FoundNumber? { @source().number_at(@at, width) }
+pub spec fn Input.next_text(self, width: Int) -> FoundText? { @source().text_at(@at, width) }
+
 pub inline fn Input.align(edit self, alignment: Alignment) fails Refusal {
+  claim @source().after_padding(old @at, alignment) == if succeeds { @at } else { none }
+
   _ = @advance(alignment, 0)
 }
 
 // Passes any padding and then `size` bytes, and returns where those bytes start.
 inline fn Input.advance(edit self, alignment: Alignment, size: Size) -> Offset fails Refusal {
-  claim if succeeds {
-    result == wire.aligned(old @at, alignment) and @at == result + size
-  }
+  spec padded = (old self).source().after_padding(old @at, alignment)
 
-  claim if succeeds {
-    every i in old @at..result { @bytes[i] == 0 }
-  }
+  claim succeeds == (padded is some(first) and first + size <= @bytes.size)
+  claim if succeeds { padded == result and @at == result + size }
 
   start = wire.aligned(@at, alignment)
   if start + size > @bytes.size { fail @if_short.at_offset(@at) }
@@ -54,21 +62,33 @@ inline fn Input.advance(edit self, alignment: Alignment, size: Size) -> Offset f
 }
 
 pub inline fn Input.byte(edit self) -> u8 fails Refusal {
+  claim (old self).next_number(1)
+    == if succeeds { FoundNumber { number: Int(result), end: @at } } else { none }
+
   start = @advance(1, 1)
   @bytes[start]
 }
 
 pub inline fn Input.uint16(edit self) -> u16 fails Refusal {
+  claim (old self).next_number(2)
+    == if succeeds { FoundNumber { number: Int(result), end: @at } } else { none }
+
   start = @advance(2, 2)
   @order.load16(@bytes, start)
 }
 
 pub inline fn Input.uint32(edit self) -> u32 fails Refusal {
+  claim (old self).next_number(4)
+    == if succeeds { FoundNumber { number: Int(result), end: @at } } else { none }
+
   start = @advance(4, 4)
   @order.load32(@bytes, start)
 }
 
 pub inline fn Input.uint64(edit self) -> u64 fails Refusal {
+  claim (old self).next_number(8)
+    == if succeeds { FoundNumber { number: Int(result), end: @at } } else { none }
+
   start = @advance(8, 8)
   @order.load64(@bytes, start)
 }
@@ -87,6 +107,11 @@ pub inline fn Input.descriptor(edit self, count: u32) -> u32 fails Refusal {
 }
 
 pub fn Input.string(edit self) -> [u8] fails Refusal {
+  claim succeeds == ((old self).next_text(4) is some(next) and spelling.is_string(next.content))
+  claim if succeeds {
+    (old self).next_text(4) == FoundText { content: result, end: @at }
+  }
+
   claim if succeeds { @is_past(old self, 1) and text.is_string(result) }
 
   start = wire.aligned(@at, 4)
@@ -96,6 +121,12 @@ pub fn Input.string(edit self) -> [u8] fails Refusal {
 }
 
 pub fn Input.object_path(edit self) -> [u8] fails Refusal {
+  claim succeeds
+    == ((old self).next_text(4) is some(next) and spelling.is_object_path(next.content))
+  claim if succeeds {
+    (old self).next_text(4) == FoundText { content: result, end: @at }
+  }
+
   claim if succeeds { @is_past(old self, 1) }
 
   start = wire.aligned(@at, 4)
@@ -105,6 +136,12 @@ pub fn Input.object_path(edit self) -> [u8] fails Refusal {
 }
 
 pub fn Input.signature(edit self) -> [u8] fails Refusal {
+  claim succeeds
+    == ((old self).next_text(1) is some(next) and grammar.types_of(next.content) is not none)
+  claim if succeeds {
+    (old self).next_text(1) == FoundText { content: result, end: @at }
+  }
+
   claim if succeeds { @is_past(old self, 1) }
 
   start = @at
@@ -115,11 +152,17 @@ pub fn Input.signature(edit self) -> [u8] fails Refusal {
 
 // These two check a text's length and its terminator, and leave its content to the caller.
 pub inline fn Input.unchecked_string(edit self) -> [u8] fails Refusal {
+  claim (old self).next_text(4)
+    == if succeeds { FoundText { content: result, end: @at } } else { none }
+
   size = @uint32()
   @terminated(size)
 }
 
 pub inline fn Input.unchecked_signature(edit self) -> [u8] fails Refusal {
+  claim (old self).next_text(1)
+    == if succeeds { FoundText { content: result, end: @at } } else { none }
+
   size = @byte()
   @terminated(size)
 }
@@ -134,11 +177,11 @@ inline fn Input.terminated(edit self, size: u32) -> [u8] fails Refusal {
 // Passes a whole array, and returns an input that has just its elements left to read. The padding
 // before the first element isn't counted in the length, and is there even if the array is empty.
 pub fn Input.array(edit self, element: Alignment) -> Input fails Refusal {
-  spec length_at = wire.aligned(old @at, 4)
+  claim if succeeds {
+    @is_past(old self, 4) and result.source() == @source().up_to(@at)
+  }
 
-  claim if succeeds { @is_past(old self, 4) and result.bytes == @bytes[..@at] }
-  claim if succeeds { result.at == wire.aligned(length_at + 4, element) }
-  claim if succeeds { @at == result.at + @order.load32(@bytes, length_at) }
+  claim @source().array_at(old @at, element) == if succeeds { (result.at, @at) } else { none }
 
   length = @uint32()
   if length > max_array_size { fail Reason.array_too_long.at_offset(@at - 4) }

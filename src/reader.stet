@@ -3,9 +3,9 @@
 must not panic
 
 import ./input { Input }
-import ./layout
 import ./refusal { Reason, Refusal }
 import ./signature { Type, is_tree }
+import ./standard/layout { Found, Scope, joined }
 import ./value { Value, Variant, are_safe }
 import ./wire { Depth, max_nesting }
 
@@ -17,15 +17,17 @@ pub fn read_values(
   max_values: u32,
 ) -> List<Value> fails Refusal {
   from input
+  spec scope = Scope { descriptors: descriptor_count, room: 64 }
+  spec expected = (old input).source().fields_at(old input.at, types, 0, types.size, scope)
+
   proved require is_tree(types)
   claim if succeeds { input.is_past(old input, 0) }
   claim if succeeds {
     result.size <= max_values and are_safe(result, descriptor_count)
   }
 
-  claim if succeeds {
-    layout.fields_end(input.bytes, input.order, types, 0, types.size, old input.at, 64) == input.at
-  }
+  claim succeeds == is_within(expected, max_values)
+  claim if succeeds { identical(expected, Found { values: result, end: input.at }) }
 
   var reader = Reader { descriptor_count, max_values }
   reader.read_fields(edit input, types, 0, types.size, 0)
@@ -40,7 +42,13 @@ pub fn read_variant(
   max_values: u32,
 ) -> List<Value> fails Refusal {
   from input
+  spec scope = Scope { descriptors: descriptor_count, room: 64 - depth }
+  spec expected =
+    (old input).source().value_at(old input.at, [Type { code: :variant, end: 1 }], 0, scope)
+
   claim if succeeds { input.is_past(old input, 1) and result.size <= max_values }
+  claim succeeds == is_within(expected, max_values)
+  claim if succeeds { identical(expected, Found { values: result, end: input.at }) }
 
   var reader = Reader { descriptor_count, max_values }
   reader.read_value(edit input, [Type { code: :variant, end: 1 }], 0, depth)
@@ -49,6 +57,14 @@ pub fn read_variant(
 
 type Reader { descriptor_count: u32, max_values: u32, values: List<Value> = [] }
   claim @values.size <= @max_values and are_safe(@values, @descriptor_count)
+
+spec fn is_within(expected: Found?, max_values: Int) -> Bool {
+  expected is some(found) and found.values.size <= max_values
+}
+
+spec fn Reader.scope(self, depth: Int) -> Scope {
+  Scope { descriptors: @descriptor_count, room: 64 - depth }
+}
 
 // Reads a value for each of the sibling types from `first` up to `end`.
 fn Reader.read_fields(
@@ -59,22 +75,26 @@ fn Reader.read_fields(
   end: Size,
   depth: Depth,
 ) fails Refusal {
+  spec next =
+    (old input).source().fields_at(old input.at, types, first, end, (old self).scope(depth))
+  spec expected = joined(old @values, next)
+
   proved require is_tree(types) and end <= types.size
   decreases 3 * (max_nesting - depth) + 2
   claim if succeeds {
     input.is_past(old input, Int(first < end)) and @values.size >= old @values.size
   }
 
+  claim succeeds == is_within(expected, @max_values)
   claim if succeeds {
-    layout.fields_end(input.bytes, input.order, types, first, end, old input.at, 64 - depth)
-      == input.at
+    identical(expected, Found { values: @values, end: input.at })
   }
 
-  spec whole = layout.fields_end(input.bytes, input.order, types, first, end, input.at, 64 - depth)
   var field = first
   while field < end {
-    invariant whole
-      == layout.fields_end(input.bytes, input.order, types, field, end, input.at, 64 - depth)
+    spec rest = input.source().fields_at(input.at, types, field, end, @scope(depth))
+
+    invariant identical(expected, joined(@values, rest))
 
     @read_value(edit input, types, field, depth)
     field = types[field].end
@@ -83,14 +103,18 @@ fn Reader.read_fields(
 
 fn Reader.read_value(edit self, edit input: Input, types: [Type], index: Size, depth: Depth)
     fails Refusal {
+  spec next = (old input).source().value_at(old input.at, types, index, (old self).scope(depth))
+  spec expected = joined(old @values, next)
+
   proved require is_tree(types) and index < types.size
   decreases 3 * (max_nesting - depth) + 1
   claim if succeeds {
     input.is_past(old input, 1) and @values.size >= old @values.size
   }
 
+  claim succeeds == is_within(expected, @max_values)
   claim if succeeds {
-    layout.value_end(input.bytes, input.order, types, index, old input.at, 64 - depth) == input.at
+    identical(expected, Found { values: @values, end: input.at })
   }
 
   start = input.at
@@ -117,14 +141,18 @@ fn Reader.read_value(edit self, edit input: Input, types: [Type], index: Size, d
 
 fn Reader.read_container(edit self, edit input: Input, types: [Type], index: Size, depth: Depth)
     fails Refusal {
+  spec next = (old input).source().container_at(old input.at, types, index, (old self).scope(depth))
+  spec expected = joined(old @values, next)
+
   proved require is_tree(types) and index < types.size and not types[index].code.is_basic
   decreases 3 * (max_nesting - depth)
   claim if succeeds {
     input.is_past(old input, 1) and @values.size >= old @values.size
   }
 
+  claim succeeds == is_within(expected, @max_values)
   claim if succeeds {
-    layout.value_end(input.bytes, input.order, types, index, old input.at, 64 - depth) == input.at
+    identical(expected, Found { values: @values, end: input.at })
   }
 
   start = input.at
@@ -150,10 +178,11 @@ fn Reader.read_container(edit self, edit input: Input, types: [Type], index: Siz
     :array => {
       var elements = input.array(types[inner].code.alignment)
       spec whole =
-        layout.is_filled(elements.bytes, input.order, types, inner, elements.at, 63 - depth)
+        joined(@values, elements.source().elements_at(elements.at, types, inner, @scope(depth + 1)))
       while not elements.is_done() {
-        invariant whole
-          == layout.is_filled(elements.bytes, input.order, types, inner, elements.at, 63 - depth)
+        spec rest = elements.source().elements_at(elements.at, types, inner, @scope(depth + 1))
+
+        invariant identical(whole, joined(@values, rest))
 
         @read_value(edit elements, types, inner, depth + 1)
       }
