@@ -8,13 +8,14 @@ import ./src/encoder
 import ./src/header { Header }
 import ./src/refusal { Refusal }
 import ./src/reply as replies
-import ./src/standard/layout { Source }
+import ./src/standard/framing { Contents }
 import ./src/value { Value, are_safe }
 
 // Returns the size of the message that starts with these bytes. It needs `prefix_size` of them.
 export fn message_size(prefix: [u8]) -> Size fails Refusal {
   claim terminates
   claim if succeeds { 16 <= result <= 1 << 27 }
+  claim framing.size_of(prefix) == if succeeds { result } else { none }
 
   decoder.message_size(prefix)
 }
@@ -23,15 +24,19 @@ export fn message_size(prefix: [u8]) -> Size fails Refusal {
 // `max_values` limits the size of its tree, and header fields that are unknown may have that many
 // values again. The result points into `bytes`.
 export fn decode(bytes: [u8], supplied_descriptors: u32, max_values: u32) -> Message fails Refusal {
+  spec contents = framing.contents_of(bytes, supplied_descriptors, max_values)
+
+  // It accepts just the messages that the standard does, and returns what they say.
+  claim succeeds == (contents is not none)
+  claim if succeeds {
+    identical(contents, Contents { header: result.header, values: result.values })
+  }
+
   claim terminates
   claim if succeeds { result.values.size <= max_values }
   claim if succeeds { result.header.has_required_fields() }
   claim if succeeds { result.header.descriptor_count <= supplied_descriptors }
   claim if succeeds { are_safe(result.values, result.header.descriptor_count) }
-  claim if succeeds {
-    source = Source { bytes, order: result.header.order }
-    identical(source.body(result.header.signature, result.header.descriptor_count), result.values)
-  }
 
   decoder.decode(bytes, supplied_descriptors, max_values)
 }

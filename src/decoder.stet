@@ -7,6 +7,7 @@ import ./input { Input }
 import ./reader
 import ./refusal { Reason, Refusal }
 import ./signature
+import ./standard/framing { Progress }
 import ./value { Value }
 import ./wire { ByteOrder, max_array_size, max_message_size }
 
@@ -14,6 +15,8 @@ import ./wire { ByteOrder, max_array_size, max_message_size }
 pub data Message { header: Header, values: List<Value> }
 
 pub fn message_size(prefix: [u8]) -> Size fails Refusal {
+  claim framing.size_of(prefix) == if succeeds { result } else { none }
+
   if prefix.size < prefix_size { fail Reason.truncated.at_offset(prefix.size) }
   order = byte_order(prefix[0])
   if prefix[header.version_offset] != header.protocol_version {
@@ -69,6 +72,10 @@ const field_depth = 2
 fn read_header(edit input: Input, supplied_descriptors: u32, max_values: u32) -> Header
     fails Refusal {
   from input
+  proved require input.at == 0
+  claim if succeeds { input.is_past(old input, 0) }
+  claim framing.header_of((old input).source(), supplied_descriptors, max_values)
+    == if succeeds { (result, input.at) } else { none }
 
   _mark = input.byte()
   kind = kind_of(input.byte())
@@ -81,7 +88,18 @@ fn read_header(edit input: Input, supplied_descriptors: u32, max_values: u32) ->
   var is_seen = [false; Field.all.size]
   var allowance = max_values
   var fields = input.array(8)
+  spec var codes: [u8] = []
+  spec whole = framing.with_fields(
+    fields.source(),
+    Progress { at: fields.at, header: found, codes, spare_values: allowance },
+    supplied_descriptors,
+  )
   while not fields.is_done() {
+    spec so_far = Progress { at: fields.at, header: found, codes, spare_values: allowance }
+
+    invariant whole == framing.with_fields(fields.source(), so_far, supplied_descriptors)
+    invariant every i in 0..9 { is_seen[i] == codes.has(u8(i + 1)) }
+
     fields.align(8)
     start = fields.at
     code = fields.byte()
@@ -91,6 +109,7 @@ fn read_header(edit input: Input, supplied_descriptors: u32, max_values: u32) ->
       // Otherwise the bus's policy could go by one of the two, and the daemon by the other.
       if is_seen[Int(field)] { fail Reason.repeated_field.in_field(field) }
       is_seen[Int(field)] = true
+      spec codes = codes + [code]
       read_field(edit fields, field, edit found)
     } else {
       // An unknown field is checked and dropped. Its values are limited all the same, or a header
@@ -106,6 +125,8 @@ fn read_header(edit input: Input, supplied_descriptors: u32, max_values: u32) ->
 
 fn read_field(edit input: Input, field: Field, edit found: Header) fails Refusal {
   claim if succeeds { input.is_past(old input, 1) }
+  claim framing.with_known_field((old input).source(), old input.at, field.code, old found)
+    == if succeeds { (found, input.at) } else { none }
 
   if input.unchecked_signature() != [field.letter] { fail Reason.wrong_field_type.in_field(field) }
 

@@ -3,6 +3,7 @@
 must not panic
 
 import ./refusal { Reason, Refusal }
+import ./standard/framing
 import ./text
 import ./wire { ByteOrder }
 
@@ -72,6 +73,7 @@ pub spec fn Header.has_required_fields(self) -> Bool {
 
 // Checks all but the signature and the descriptor count, which are checked along with the body.
 pub fn Header.check(self) fails Refusal {
+  claim succeeds == framing.is_valid(self)
   claim if succeeds {
     @has_required_fields() and @serial != 0 and @reply_serial != 0
   }

@@ -211,9 +211,8 @@ pub spec fn alignment_of(code: Code) -> Int {
 }
 
 // The values in a message's body, which has one for each type of the signature and nothing else.
-pub spec fn Source.body(self, letters: [u8], descriptors: Int) -> [Value]? {
+pub spec fn Source.body_at(self, start: Int, letters: [u8], descriptors: Int) -> [Value]? {
   types = try grammar.types_of(letters)
-  start = @bytes.size - (try @number_at(4, 4)).number
   found = try @fields_at(start, types, 0, types.size, Scope { descriptors, room: 64 })
   if found.end == @bytes.size { found.values } else { none }
 }
