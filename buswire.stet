@@ -6,9 +6,11 @@ must not panic
 import ./src/decoder { Message }
 import ./src/encoder
 import ./src/header { Header }
+import ./src/lemmas/well_typed
 import ./src/refusal { Refusal }
 import ./src/reply as replies
 import ./src/standard/framing { Contents }
+import ./src/standard/shape
 import ./src/value { Value, are_safe }
 
 // Returns the size of the message that starts with these bytes. It needs `prefix_size` of them.
@@ -37,7 +39,11 @@ export fn decode(bytes: [u8], supplied_descriptors: u32, max_values: u32) -> Mes
   claim if succeeds { result.header.has_required_fields() }
   claim if succeeds { result.header.descriptor_count <= supplied_descriptors }
   claim if succeeds { are_safe(result.values, result.header.descriptor_count) }
+  claim if succeeds {
+    shape.is_body(result.values, result.header.signature, result.header.descriptor_count)
+  }
 
+  proof well_typed.message(bytes, supplied_descriptors, max_values)
   decoder.decode(bytes, supplied_descriptors, max_values)
 }
 

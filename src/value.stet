@@ -2,6 +2,9 @@
 
 must not panic
 
+import ./standard/grammar
+import ./standard/spelling
+
 // One node of a flat tree. A container is followed by all that's inside it, at any depth, and holds
 // the number of those descendants. So the array ["a", "b"] is array(2), string("a"), string("b").
 pub type Value =
@@ -43,14 +46,20 @@ export fn Value.descendants(self) -> u32 {
 pub spec fn Value.is_safe(self, descriptor_count: Int) -> Bool {
   match self {
     :descriptor(index) => index < descriptor_count
-    :string(content) => not content.has(0) and content.utf8() is not none
+    :string(content) => spelling.is_string(content)
+    :object_path(path) => spelling.is_object_path(path)
+    :signature(letters) => grammar.types_of(letters) is not none
+    :variant(variant) => grammar.single_type_of(variant.signature) is not none
     else => true
   }
 }
 
-// Whether every value is safe, and no container reaches past the end of the list.
+// Whether every value is safe, and no container reaches past its parent or the end of the list.
 pub spec fn are_safe(values: [Value], descriptor_count: Int) -> Bool {
   every i in 0..values.size {
-    values[i].is_safe(descriptor_count) and i + values[i].descendants() < values.size
+    last = i + values[i].descendants()
+    values[i].is_safe(descriptor_count)
+      and last < values.size
+      and every j in i + 1..=last { j + values[j].descendants() <= last }
   }
 }

@@ -96,8 +96,8 @@ pub spec fn Source.container_at(self, at: Int, types: [Type], index: Int, scope:
       joined([:array(try u32.of(inside.values.size))], inside)
     }
     else => {
+      if node.end <= index + 1 { return none }
       inside = try @fields_at(try @after_padding(at, 8), types, index + 1, node.end, scope.inner())
-      if inside.end <= at { return none }
       count = try u32.of(inside.values.size)
       joined([if node.code is :structure { :structure(count) } else { :dict_entry(count) }], inside)
     }
