@@ -3,9 +3,10 @@
 must not panic
 
 import ./refusal { Reason, Refusal }
+import ./standard/marshaling { array_start, digits, fits, number_bytes, padding, text_bytes }
 import ./wire { Alignment, ByteOrder, Offset, max_array_size, max_message_size }
 
-pub type Output { pub readonly bytes: List<u8>, order: ByteOrder }
+pub type Output { pub readonly bytes: List<u8>, pub readonly order: ByteOrder }
   where bytes.size <= max_message_size
 
 // Most messages fit in this, and so take one allocation.
@@ -19,10 +20,18 @@ pub fn Output.new(order: ByteOrder) -> Output {
 
 pub fn Output.into_bytes(take self) -> List<u8> { @bytes }
 
+// What each write promises: it succeeds just if there's room for `added`, and then it adds that.
+pub spec fn Output.has_added(self, before: Output, added: [u8], has_succeeded: Bool) -> Bool {
+  all = before.bytes + added
+  has_succeeded == fits(all) and if has_succeeded { @bytes == all and @order == before.order }
+}
+
 pub inline fn Output.align(edit self, alignment: Alignment) fails Refusal { @put(alignment, []) }
 
 // The size is checked first, since many values can point at the same large block of bytes.
 pub inline fn Output.put(edit self, alignment: Alignment, content: [u8]) fails Refusal {
+  claim @has_added(old self, padding(old @bytes.size, alignment) + content, succeeds)
+
   start = wire.aligned(@bytes.size, alignment)
   if start + content.size > max_message_size { fail Reason.message_too_long.at_offset(start) }
 
@@ -30,23 +39,34 @@ pub inline fn Output.put(edit self, alignment: Alignment, content: [u8]) fails R
   @bytes.extend(content)
 }
 
-pub inline fn Output.byte(edit self, number: u8) fails Refusal { @put(1, [number]) }
+pub inline fn Output.byte(edit self, number: u8) fails Refusal {
+  claim @has_added(old self, number_bytes(@order, old @bytes.size, 1, Int(number)), succeeds)
+
+  @put(1, [number])
+}
 
 pub inline fn Output.uint16(edit self, number: u16) fails Refusal {
+  claim @has_added(old self, number_bytes(@order, old @bytes.size, 2, Int(number)), succeeds)
+
   @put(2, @order.bytes16(number))
 }
 
 pub inline fn Output.uint32(edit self, number: u32) fails Refusal {
+  claim @has_added(old self, number_bytes(@order, old @bytes.size, 4, Int(number)), succeeds)
+
   @put(4, @order.bytes32(number))
 }
 
 pub inline fn Output.uint64(edit self, number: u64) fails Refusal {
+  claim @has_added(old self, number_bytes(@order, old @bytes.size, 8, Int(number)), succeeds)
+
   @put(8, @order.bytes64(number))
 }
 
 // These two write a text's length and its terminator. The caller has checked its content.
 pub fn Output.string(edit self, content: [u8]) fails Refusal {
   claim @bytes.size >= old @bytes.size
+  claim @has_added(old self, text_bytes(@order, old @bytes.size, 4, content), succeeds)
 
   @uint32(u32.of(content.size) else fail Reason.message_too_long.at_offset(@bytes.size))
   @put(1, content)
@@ -56,6 +76,7 @@ pub fn Output.string(edit self, content: [u8]) fails Refusal {
 pub fn Output.signature(edit self, letters: [u8]) fails Refusal {
   require letters.size <= 255
   claim @bytes.size >= old @bytes.size
+  claim @has_added(old self, text_bytes(@order, old @bytes.size, 1, letters), succeeds)
 
   @byte(u8(letters.size))
   @put(1, letters)
@@ -63,10 +84,16 @@ pub fn Output.signature(edit self, letters: [u8]) fails Refusal {
 }
 
 // An array whose length isn't known yet.
-pub type OpenArray { length_at: Offset, pub readonly start: Offset } where length_at + 4 <= start
+pub type OpenArray { pub readonly length_at: Offset, pub readonly start: Offset }
+  where length_at + 4 <= start
 
 pub fn Output.open_array(edit self, element: Alignment) -> OpenArray fails Refusal {
   claim if succeeds { old @bytes.size < result.start == @bytes.size }
+  claim if succeeds {
+    result.length_at == old @bytes.size + padding(old @bytes.size, 4).size
+  }
+
+  claim @has_added(old self, array_start(@order, old @bytes.size, element, 0), succeeds)
 
   @uint32(0)
   length_at = @bytes.size - 4
@@ -87,6 +114,7 @@ pub fn Output.close_array(edit self, array: OpenArray) fails Refusal {
 pub fn Output.fill_in(edit self, at: Offset, number: u32) {
   require at + 4 <= @bytes.size
   claim @bytes.size == old @bytes.size
+  claim @bytes == (old @bytes)[..at] + digits(@order, 4, number) + (old @bytes)[at + 4..]
 
   @bytes[at..at + 4].copy_from(@order.bytes32(number))
 }

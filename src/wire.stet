@@ -2,6 +2,8 @@
 
 must not panic
 
+import ./standard/marshaling
+
 export const max_message_size = 1 << 27
 export const max_array_size = 1 << 26
 
@@ -45,18 +47,21 @@ pub fn ByteOrder.load64(self, bytes: [u8], at: Size) -> u64 {
 
 pub fn ByteOrder.bytes16(self, number: u16) -> [u8; 2] {
   claim @load16(result, 0) == number
+  claim result == marshaling.digits(self, 2, Int(number))
 
   if self is :little { number.le_bytes() } else { number.be_bytes() }
 }
 
 pub fn ByteOrder.bytes32(self, number: u32) -> [u8; 4] {
   claim @load32(result, 0) == number
+  claim result == marshaling.digits(self, 4, Int(number))
 
   if self is :little { number.le_bytes() } else { number.be_bytes() }
 }
 
 pub fn ByteOrder.bytes64(self, number: u64) -> [u8; 8] {
   claim @load64(result, 0) == number
+  claim result == marshaling.digits(self, 8, Int(number))
 
   if self is :little { number.le_bytes() } else { number.be_bytes() }
 }

@@ -5,6 +5,9 @@ must not panic
 import ./output { Output }
 import ./refusal { Reason, Refusal }
 import ./signature { Type, is_tree }
+import ./standard/layout { Scope }
+import ./standard/marshaling { elements_bytes, fields_bytes, fits, joined, value_bytes }
+import ./standard/shape
 import ./text
 import ./value { Value }
 import ./wire { Depth, max_nesting }
@@ -12,7 +15,16 @@ import ./wire { Depth, max_nesting }
 // Writes one value for each of the complete types, which has to use up all the values.
 pub fn write_values(edit output: Output, types: [Type], values: [Value], descriptor_count: u32)
     fails Refusal {
+  spec scope = Scope { descriptors: descriptor_count, room: 64 }
+  spec added = fields_bytes(old output.order, old output.bytes.size, values, types, 0)
+  spec expected = joined(old output.bytes, added)
+
   proved require is_tree(types)
+  claim succeeds == (shape.are_fields(values, types, 0, types.size, scope) and fits(expected))
+  claim if succeeds {
+    expected == output.bytes and output.order == old output.order
+  }
+
   claim if succeeds { output.bytes.size >= old output.bytes.size }
   claim if succeeds {
     every value in values { value.is_safe(descriptor_count) }
@@ -36,18 +48,48 @@ spec fn Writer.is_past(self, before: Writer) -> Bool {
     and every i in before.at..@at { @values[i].is_safe(@descriptor_count) }
 }
 
+spec fn Writer.rest(self) -> [Value] { @values[@at..] }
+spec fn Writer.scope(self) -> Scope { Scope { descriptors: @descriptor_count, room: 64 - @depth } }
+
+// These give what the output should hold after the next value, or after all the rest as fields or
+// as elements. They're none if the values don't suit their types.
+spec fn Writer.after_value(self, output: Output, types: [Type], index: Int) -> [u8]? {
+  next = @rest()[..try shape.first_size(@rest())]
+  if not shape.is_value(next, types, index, @scope()) { return none }
+  joined(output.bytes, value_bytes(output.order, output.bytes.size, next, types, index))
+}
+
+spec fn Writer.after_fields(self, output: Output, types: [Type], first: Int, end: Int) -> [u8]? {
+  if not shape.are_fields(@rest(), types, first, end, @scope()) { return none }
+  joined(output.bytes, fields_bytes(output.order, output.bytes.size, @rest(), types, first))
+}
+
+spec fn Writer.after_elements(self, output: Output, types: [Type], element: Int) -> [u8]? {
+  if not shape.are_elements(@rest(), types, element, @scope()) { return none }
+  joined(output.bytes, elements_bytes(output.order, output.bytes.size, @rest(), types, element))
+}
+
 fn Writer.is_done(self) -> Bool { @at == @values.size }
 
 // Writes all that's left, as one value for each of the sibling types from `first` up to `end`.
 fn Writer.write_fields(edit self, edit output: Output, types: [Type], first: Size, end: Size)
     fails Refusal {
+  spec expected = (old self).after_fields(old output, types, first, end)
+
   proved require is_tree(types) and end <= types.size
   decreases 3 * (max_nesting - @depth) + 2
   claim if succeeds { @is_past(old self) and @is_done() }
+  claim succeeds == fits(expected)
+  claim if succeeds {
+    expected == output.bytes and output.order == old output.order
+  }
+
   claim if succeeds { output.bytes.size >= old output.bytes.size }
 
   var field = first
   while field < end {
+    invariant expected == @after_fields(output, types, field, end)
+
     @write_value(edit output, types, field)
     field = types[field].end
   }
@@ -56,9 +98,19 @@ fn Writer.write_fields(edit self, edit output: Output, types: [Type], first: Siz
 }
 
 fn Writer.write_value(edit self, edit output: Output, types: [Type], index: Size) fails Refusal {
+  spec expected = (old self).after_value(old output, types, index)
+
   proved require is_tree(types) and index < types.size
   decreases 3 * (max_nesting - @depth) + 1
-  claim if succeeds { @is_past(old self) and @at > old @at }
+  claim if succeeds {
+    @is_past(old self) and @at == old @at + 1 + @values[old @at].descendants()
+  }
+
+  claim succeeds == fits(expected)
+  claim if succeeds {
+    expected == output.bytes and output.order == old output.order
+  }
+
   claim if succeeds { output.bytes.size >= old output.bytes.size }
 
   if @is_done() { fail Reason.missing_value.at_value(@at) }
@@ -99,9 +151,20 @@ fn Writer.write_value(edit self, edit output: Output, types: [Type], index: Size
 
 fn Writer.write_container(edit self, edit output: Output, types: [Type], index: Size)
     fails Refusal {
-  proved require is_tree(types) and index < types.size and @at < @values.size
+  spec expected = (old self).after_value(old output, types, index)
+
+  proved require is_tree(types) and index < types.size and not types[index].code.is_basic
+  proved require @at < @values.size
   decreases 3 * (max_nesting - @depth)
-  claim if succeeds { @is_past(old self) and @at > old @at }
+  claim if succeeds {
+    @is_past(old self) and @at == old @at + 1 + @values[old @at].descendants()
+  }
+
+  claim succeeds == fits(expected)
+  claim if succeeds {
+    expected == output.bytes and output.order == old output.order
+  }
+
   claim if succeeds { output.bytes.size >= old output.bytes.size }
 
   if @depth == max_nesting { fail Reason.too_deep.at_value(@at) }
@@ -125,7 +188,13 @@ fn Writer.write_container(edit self, edit output: Output, types: [Type], index: 
     }
     (:array, :array(_)) if types[inner].code is not :byte => {
       array = output.open_array(types[inner].code.alignment)
-      while not children.is_done() { children.write_value(edit output, types, inner) }
+      spec whole = children.after_elements(output, types, inner)
+      while not children.is_done() {
+        invariant whole == children.after_elements(output, types, inner)
+
+        children.write_value(edit output, types, inner)
+      }
+
       output.close_array(array)
     }
     (:structure, :structure(_)) | (:dict_entry, :dict_entry(_)) => {
