@@ -9,6 +9,7 @@ import ./src/header { Header }
 import ./src/lemmas/well_typed
 import ./src/refusal { Refusal }
 import ./src/reply as replies
+import ./src/standard/assembly
 import ./src/standard/framing { Contents }
 import ./src/standard/shape
 import ./src/value { Value, are_safe }
@@ -50,6 +51,9 @@ export fn decode(bytes: [u8], supplied_descriptors: u32, max_values: u32) -> Mes
 // Builds a message in the header's byte order. It has to meet all the rules that `decode` checks.
 // Send `descriptor_count` descriptors with it.
 export fn encode(header: Header, values: [Value]) -> List<u8> fails Refusal {
+  // It builds just the messages that the standard allows, with the standard's bytes.
+  claim assembly.message_bytes(header, values) == if succeeds { result } else { none }
+
   claim terminates
   claim if succeeds { result.size <= 1 << 27 }
   claim if succeeds { header.has_required_fields() }
@@ -61,11 +65,19 @@ export fn encode(header: Header, values: [Value]) -> List<u8> fails Refusal {
 }
 
 // Whether this is a method call whose sender is waiting for an answer.
-export fn expects_reply(header: Header) -> Bool { replies.expects_reply(header) }
+export fn expects_reply(header: Header) -> Bool {
+  claim result == (header.kind is :method_call and header.flags % 2 == 0)
+
+  replies.expects_reply(header)
+}
 
 // Builds a reply that's addressed to the call's sender, in the call's byte order.
 export fn encode_reply(call: Header, reply: replies.Reply, values: [Value]) -> List<u8>
     fails Refusal {
+  spec expected = assembly.message_bytes(reply_header(call, reply), values)
+
+  claim succeeds == (call.kind is :method_call and expected is not none)
+  claim if succeeds { expected == result }
   claim terminates
   claim if succeeds { result.size <= 1 << 27 }
   claim if succeeds {
@@ -73,4 +85,18 @@ export fn encode_reply(call: Header, reply: replies.Reply, values: [Value]) -> L
   }
 
   replies.encode_reply(call, reply, values)
+}
+
+pub spec fn reply_header(call: Header, reply: replies.Reply) -> Header {
+  Header {
+    order: call.order,
+    kind: if reply.error_name is none { :method_return } else { :error },
+    flags: 1,
+    serial: reply.serial,
+    error_name: reply.error_name,
+    reply_serial: call.serial,
+    destination: call.sender,
+    signature: reply.signature,
+    descriptor_count: reply.descriptor_count,
+  }
 }
