@@ -1,11 +1,60 @@
 // What a daemon can count on, in terms of the calls that it makes.
 
-import ./buswire { decode }
-import ./src/standard/grammar
-import ./src/standard/shape
-import ./src/standard/layout { Scope }
+import ./buswire { decode, encode, encode_reply, expects_reply, message_size, reply_header }
+import ./src/decoder { Message }
+import ./src/header { Header }
+import ./src/lemmas/messages_read_back
+import ./src/reply { Reply }
 import ./src/signature { Type }
+import ./src/standard/grammar
+import ./src/standard/layout { Scope }
+import ./src/standard/shape
 import ./src/value { Value }
+
+pub proof fn a_message_reads_back(header: Header, values: [Value], supplied: u32, max_values: u32) {
+  require supplied >= header.descriptor_count, max_values >= values.size
+  claim if encode(header, values) returns bytes {
+    message = decode(bytes, supplied, max_values)
+    message.header == header and identical(message.values, values)
+  }
+
+  if encode(header, values) returns bytes {
+    messages_read_back.message(header, values, bytes, supplied, max_values)
+  }
+}
+
+// A reply that went to anyone else, or had another serial, would leak the answer and lose the call.
+pub proof fn a_reply_reaches_its_caller(
+  call: Header,
+  reply: Reply,
+  values: [Value],
+  max_values: u32,
+) {
+  require max_values >= values.size
+  claim if encode_reply(call, reply, values) returns bytes {
+    message = decode(bytes, reply.descriptor_count, max_values)
+    message.header.destination == call.sender
+      and message.header.reply_serial == call.serial
+      and (message.header.kind is :error) == (reply.error_name is not none)
+      and not expects_reply(message.header)
+      and identical(message.values, values)
+  }
+
+  if encode_reply(call, reply, values) returns bytes {
+    messages_read_back.message(
+      reply_header(call, reply),
+      values,
+      bytes,
+      reply.descriptor_count,
+      max_values,
+    )
+  }
+}
+
+// A daemon that reads 16 bytes and then the rest never loses its place in the stream.
+pub proof fn the_prefix_gives_the_size(bytes: [u8], supplied: u32, max_values: u32) {
+  claim if decode(bytes, supplied, max_values) succeeds { message_size(bytes[..16]) == bytes.size }
+}
 
 // hosts/c/power.c indexes its descriptors by such a message's first value, with no test.
 pub proof fn a_descriptor_argument_can_be_used(bytes: [u8], supplied: u32, max_values: u32) {

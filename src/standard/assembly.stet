@@ -72,15 +72,17 @@ pub spec fn field_bytes(order: ByteOrder, at: Int, code: u8, given: Value?) -> [
   opaque
 
   value = given else return []
-  letter: u8 = match value {
+  start = field_start(at, code, letter_of(value))
+  start + marshaling.basic_bytes(order, at + start.size, value)
+}
+
+pub spec fn letter_of(value: Value) -> u8 {
+  match value {
     :object_path(_) => 'o'
     :string(_) => 's'
     :signature(_) => 'g'
     else => 'u'
   }
-
-  start = field_start(at, code, letter)
-  start + marshaling.basic_bytes(order, at + start.size, value)
 }
 
 pub spec fn field_start(at: Int, code: u8, letter: u8) -> [u8] {
