@@ -6,13 +6,13 @@ must not panic
 import ./src/decoder { Message }
 import ./src/encoder
 import ./src/header { Header }
-import ./src/lemmas/well_typed
+import ./src/lemmas/decoded
 import ./src/refusal { Refusal }
 import ./src/reply as replies
 import ./src/standard/assembly
 import ./src/standard/framing { Contents }
 import ./src/standard/shape
-import ./src/value { Value, are_safe }
+import ./src/value { Value, are_safe, has_nan }
 
 // Returns the size of the message that starts with these bytes. It needs `prefix_size` of them.
 export fn message_size(prefix: [u8]) -> Size fails Refusal {
@@ -44,7 +44,12 @@ export fn decode(bytes: [u8], supplied_descriptors: u32, max_values: u32) -> Mes
     shape.is_body(result.values, result.header.signature, result.header.descriptor_count)
   }
 
-  proof well_typed.message(bytes, supplied_descriptors, max_values)
+  // No byte of the body is overlooked, since the values would be written just as they came.
+  claim if succeeds and not has_nan(result.values) {
+    assembly.has_body(bytes, result.header, result.values)
+  }
+
+  proof decoded.message(bytes, supplied_descriptors, max_values)
   decoder.decode(bytes, supplied_descriptors, max_values)
 }
 

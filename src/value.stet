@@ -63,3 +63,8 @@ pub spec fn are_safe(values: [Value], descriptor_count: Int) -> Bool {
       and every j in i + 1..=last { j + values[j].descendants() <= last }
   }
 }
+
+// A NaN is the one value that has several encodings.
+pub spec fn has_nan(values: [Value]) -> Bool {
+  any value in values { value is :float64(number) and number.is_nan() }
+}

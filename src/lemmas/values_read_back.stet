@@ -183,7 +183,7 @@ pub proof fn number(source: Source, at: Int, width: Int, given: Int) {
   reversed_digits(big_endian_bytes(given, width))
 }
 
-proof fn reversed_digits(digits: [u8]) {
+pub proof fn reversed_digits(digits: [u8]) {
   claim little_endian(digits.reversed()) == big_endian(digits)
 
   if digits.size > 0 { reversed_digits(digits[..digits.size - 1]) }

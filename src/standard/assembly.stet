@@ -6,6 +6,7 @@ import ../value { Value }
 import ../wire { ByteOrder }
 import ./framing
 import ./grammar
+import ./layout { Source }
 import ./marshaling { digits, padding }
 import ./shape
 
@@ -19,6 +20,14 @@ pub spec fn message_bytes(header: Header, values: [Value]) -> [u8]? {
   body = try marshaling.fields_bytes(header.order, 12 + fields.size, values, types, 0)
   message = fixed_part(header, body.size) + fields + body
   if message.size <= 1 << 27 { message } else { none }
+}
+
+// Whether a message's body is these values, in its header's byte order. Anyone may have written it.
+pub spec fn has_body(message: [u8], header: Header, values: [Value]) -> Bool {
+  declared = Source { bytes: message, order: header.order }.number_at(4, 4) else return false
+  types = grammar.types_of(header.signature) else return false
+  start = message.size - declared.number
+  start >= 0 and marshaling.fields_bytes(header.order, start, values, types, 0) == message[start..]
 }
 
 pub spec fn fixed_part(header: Header, body_size: Int) -> [u8] {

@@ -69,6 +69,7 @@ pub spec data Progress { at: Int, header: Header, codes: [u8], spare_values: Int
 // Adds the rest of the fields, which have to end exactly where the source does.
 pub spec fn with_fields(source: Source, so_far: Progress, descriptors: Int) -> Header? {
   decreases source.bytes.size - so_far.at
+  claim if result is some(header) { header.order == so_far.header.order }
 
   if so_far.at == source.bytes.size { return so_far.header }
   with_fields(source, try after_field(source, so_far, descriptors), descriptors)
