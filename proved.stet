@@ -3,13 +3,76 @@
 import ./buswire { decode, encode, encode_reply, expects_reply, message_size, reply_header }
 import ./src/decoder { Message }
 import ./src/header { Header }
+import ./src/lemmas/decoded
+import ./src/lemmas/either_order
 import ./src/lemmas/messages_read_back
+import ./src/lemmas/values_read_back
 import ./src/reply { Reply }
 import ./src/signature { Type }
+import ./src/standard/assembly
+import ./src/standard/framing
 import ./src/standard/grammar
-import ./src/standard/layout { Scope }
+import ./src/standard/layout { Scope, Source }
 import ./src/standard/shape
 import ./src/value { Value }
+import ./src/wire { ByteOrder }
+
+// What can be built in one byte order can be built in the other, and both decode to the same
+// values.
+pub proof fn either_order_gives_identical_values(
+  header: Header,
+  values: [Value],
+  other: ByteOrder,
+  max_values: u32,
+) {
+  swapped = Header { ..header, order: other }
+  count = header.descriptor_count
+
+  require max_values >= values.size
+
+  claim if encode(header, values) returns bytes {
+    identical(
+      decode(bytes, count, max_values).values,
+      decode(encode(swapped, values), count, max_values).values,
+    )
+  }
+
+  either_order.message(header, values)
+  a_message_reads_back(header, values, count, max_values)
+  a_message_reads_back(swapped, values, count, max_values)
+}
+
+// The same holds whoever wrote the message. If its header is acceptable, with any fields in any
+// order, and its body is some values in its own byte order, then it decodes to just those values.
+pub proof fn any_senders_values_are_found(
+  bytes: [u8],
+  order: ByteOrder,
+  values: [Value],
+  supplied: u32,
+  max_values: u32,
+) {
+  source = Source { bytes, order }
+
+  require framing.size_of(bytes) == bytes.size, framing.order_of(bytes[0]) == order
+  require max_values >= values.size
+
+  claim if framing.header_of(source, supplied, max_values) is some((header, _))
+      and framing.is_valid(header)
+      and header.descriptor_count <= supplied
+      and shape.is_body(values, header.signature, header.descriptor_count)
+      and assembly.has_body(bytes, header, values) {
+    identical(decode(bytes, supplied, max_values).values, values)
+  }
+
+  decoded.body_start(source, supplied, max_values)
+  if framing.header_of(source, supplied, max_values) is some((header, start))
+      and grammar.types_of(header.signature) is some(types)
+      and shape.is_body(values, header.signature, header.descriptor_count)
+      and assembly.has_body(bytes, header, values) {
+    scope = Scope { descriptors: header.descriptor_count, room: 64 }
+    values_read_back.fields(source, start, values, types, 0, types.size, scope, bytes[start..])
+  }
+}
 
 pub proof fn a_message_reads_back(header: Header, values: [Value], supplied: u32, max_values: u32) {
   require supplied >= header.descriptor_count, max_values >= values.size
