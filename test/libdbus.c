@@ -191,7 +191,9 @@ static bool is_stricter_on_purpose(buswire_Refusal refusal, buswire_Bytes bytes,
   if (refusal.reason == buswire_Reason_unknown_kind) return dbus_message_get_type(theirs) > 4;
 
   // libdbus looks at a descriptor's index only when the program asks for it.
-  if (refusal.reason == buswire_Reason_missing_descriptor) return refusal.place.kind == buswire_Place_offset;
+  if (refusal.reason == buswire_Reason_missing_descriptor) {
+    return refusal.place.kind == buswire_Place_offset && !draft.has_its_descriptors;
+  }
 
   // It limits a signature's arrays only where they're directly inside each other, and lets the 65th
   // container be an array that's empty or holds only numbers.
@@ -315,8 +317,9 @@ static void compare_random_messages(void) {
   int accepted = 0;
   for (int round = 0; round < ROUNDS; round++) {
     write_random_message(&draft);
-    damage(draft.bytes, draft.size);
+    int changes = damage(draft.bytes, draft.size);
     uint32_t supplied = one_in(8) ? random() % (MAX_DESCRIPTORS + 1) : draft.descriptors;
+    draft.has_its_descriptors = changes == 0 && supplied >= draft.descriptors;
     accepted += compare((buswire_Bytes){draft.bytes, draft.size}, supplied);
   }
   printf("libdbus agrees on %d random messages, of which %d are valid\n", ROUNDS, accepted);

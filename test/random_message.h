@@ -9,6 +9,7 @@ typedef struct {
   size_t size;
   bool is_big;
   uint32_t descriptors;
+  bool has_its_descriptors;  // Whether every index is known to be in range.
   size_t too_deep_array;  // Where the first array that's inside 64 containers starts, or 0.
 } Draft;
 
