@@ -39,7 +39,7 @@ pub proof fn either_order_gives_identical_values(
 
   either_order.message(header, values)
   a_message_reads_back(header, values, count, max_values)
-  a_message_reads_back(swapped, values, count, max_values)
+  a_message_reads_back(swapped, values, count, max_values)  // So both sides are `values`.
 }
 
 // The same holds whoever wrote the message. If its header is acceptable, with any fields in any
@@ -64,7 +64,6 @@ pub proof fn any_senders_values_are_found(
     identical(decode(bytes, supplied, max_values).values, values)
   }
 
-  decoded.body_start(source, supplied, max_values)
   if framing.header_of(source, supplied, max_values) is some((header, start))
       and grammar.types_of(header.signature) is some(types)
       and shape.is_body(values, header.signature, header.descriptor_count)

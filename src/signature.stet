@@ -157,7 +157,6 @@ fn Parser.parse_type(edit self, text: [u8], around: Nesting) fails Reason {
       loop {
         spec rest = grammar.fields_at(text, @at, @count, around.arrays, around.structures + 1)
 
-        invariant index < @count
         invariant fields == grammar.joined(@nodes[index + 1..@count], rest)
         invariant every i in index + 1..@count { is_linked(@nodes[i], i, @count) }
 

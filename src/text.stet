@@ -24,7 +24,6 @@ pub fn is_object_path(text: [u8]) -> Bool {
 
   var at = 0
   while text.get(at) == '/' {
-    invariant at < text.size or at == 0
     invariant at == 0 or (text[0] == '/' and text[at - 1] != '/')
     invariant every i in 1..at {
       spelling.is_word_letter(text[i]) or (text[i] == '/' and text[i - 1] != '/')

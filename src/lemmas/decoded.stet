@@ -123,7 +123,7 @@ proof fn basic(source: Source, at: Int, code: Code, descriptors: Int) {
     is_between(source, at, found.end, marshaling.basic_bytes(source.order, at, found.values[0]))
   }
 
-  text(source, at, alignment_of(code))
+  text(source, at, alignment_of(code))  // A basic value is either a text or a number.
   number(source, at, alignment_of(code))
 }
 
@@ -134,7 +134,6 @@ proof fn array(source: Source, at: Int, alignment: Int) {
   }
 
   number(source, at, 4)
-  if source.number_at(at, 4) is some(length) { zeros(source, length.end, alignment) }
 }
 
 proof fn text(source: Source, at: Int, width: Int) {
@@ -158,10 +157,8 @@ proof fn number(source: Source, at: Int, width: Int) {
   }
 
   if source.number_at(at, width) is some(found) {
-    zeros(source, at, width)
     digits = source.bytes[found.end - width..found.end]
     digits_are_unique(digits)
-    digits_are_unique(digits.reversed())
     reversed_digits(digits.reversed())
   }
 }

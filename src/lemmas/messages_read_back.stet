@@ -21,7 +21,6 @@ pub proof fn message(header: Header, values: [Value], bytes: [u8], supplied: Int
     body = bytes[start..]
     fixed = assembly.fixed_part(header, body.size)
     split(source, 0, fixed + array, body)
-    split(source, 0, fixed, array)
     fixed_part(source, header, body.size)
     field_array(source, header, array, supplied, max_values)
     prove framing.size_of(bytes) == bytes.size
@@ -44,8 +43,6 @@ proof fn fixed_part(source: Source, header: Header, body_size: Int) {
   size = digits(header.order, 4, body_size)
   split(source, 0, source.bytes[..4] + size, digits(header.order, 4, header.serial))
   split(source, 0, source.bytes[..4], size)
-  reads_back.number(source, 4, 4, body_size)
-  reads_back.number(source, 8, 4, header.serial)
 }
 
 proof fn field_array(source: Source, header: Header, written: [u8], supplied: Int, spare: Int) {
@@ -60,9 +57,7 @@ proof fn field_array(source: Source, header: Header, written: [u8], supplied: In
   claim framing.with_fields(source.up_to(end), progress(header, 0, spare), supplied) == header
 
   array = written[..end - 12]
-  split(source, 12, array, padding(end, 8))
   reads_back.array(source, 12, 8, content, array)
-  reads_back.zeros(source, end, 8)
   fields(source.up_to(end), header, 9, supplied, spare)
 }
 
@@ -75,7 +70,6 @@ proof fn fields(source: Source, header: Header, code: u8, supplied: Int, spare: 
   if code > 0 {
     before = fields_up_to(header, code - 1)
     at = 16 + before.size
-    split(source, 16, before, field_bytes(header.order, at, code, field_value(header, code)))
     fields(source, header, code - 1, supplied, spare)
     if field_value(header, code) is some(given) {
       field(source, at, header, code, given)
@@ -100,10 +94,6 @@ proof fn field(source: Source, at: Int, header: Header, code: u8, given: Value) 
 
   letters = text_bytes(source.order, start + 1, 1, [assembly.letter_of(given)])
   prove letters == [1, assembly.letter_of(given), 0]
-  split(source, at, padding(at, 8) + [code] + letters, basic_bytes(source.order, start + 4, given))
-  split(source, at, padding(at, 8) + [code], letters)
-  split(source, at, padding(at, 8), [code])
-  reads_back.zeros(source, at, 8)
   reads_back.text(source, start + 1, 1, [assembly.letter_of(given)])
   if given is :object_path(content) | :string(content) {
     reads_back.text(source, start + 4, 4, content)

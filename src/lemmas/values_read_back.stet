@@ -32,7 +32,6 @@ pub proof fn fields(
   if shape.first_size(values) is some(size)
       and value_bytes(source.order, at, values[..size], types, index) is some(first) {
     rest = written[first.size..]
-    split(source, at, first, rest)
     value(source, at, values[..size], types, index, scope, first)
     fields(source, at + first.size, values[size..], types, types[index].end, end, scope, rest)
   }
@@ -59,7 +58,6 @@ proof fn elements(
   if shape.first_size(values) is some(size)
       and value_bytes(source.order, at, values[..size], types, element) is some(first) {
     rest = written[first.size..]
-    split(source, at, first, rest)
     value(source, at, values[..size], types, element, scope, first)
     elements(source, at + first.size, values[size..], types, element, scope, rest)
   }
@@ -103,7 +101,6 @@ proof fn value(
   } else if values[0] is :variant(variant) {
     letters = text_bytes(source.order, at, 1, variant.signature)
     content = written[letters.size..]
-    split(source, at, letters, content)
     text(source, at, 1, variant.signature)
     if grammar.single_type_of(variant.signature) is some(inner) {
       value(source, at + letters.size, inside, inner, 0, scope.inner(), content)
@@ -111,8 +108,6 @@ proof fn value(
   } else if values[0] is :structure(_) | :dict_entry(_) {
     gap = padding(at, 8)
     content = written[gap.size..]
-    split(source, at, gap, content)
-    zeros(source, at, 8)
     fields(
       source,
       at + gap.size,
@@ -152,12 +147,7 @@ pub proof fn array(source: Source, at: Int, alignment: Int, content: [u8], writt
   claim source.array_at(at, alignment) == (first_element(at, alignment), at + written.size)
   claim has(source.up_to(at + written.size), first_element(at, alignment), content)
 
-  length = number_bytes(source.order, at, 4, content.size)
-  gap = padding(at + length.size, alignment)
-  split(source, at, length + gap, content)
-  split(source, at, length, gap)
   number(source, at, 4, content.size)
-  zeros(source, at + length.size, alignment)
 }
 
 pub proof fn text(source: Source, at: Int, width: Int, content: [u8]) {
@@ -166,9 +156,6 @@ pub proof fn text(source: Source, at: Int, width: Int, content: [u8]) {
   claim source.text_at(at, width)
     == FoundText { content, end: at + text_bytes(source.order, at, width, content).size }
 
-  length = number_bytes(source.order, at, width, content.size)
-  split(source, at, length + content, [0])
-  split(source, at, length, content)
   number(source, at, width, content.size)
 }
 
@@ -178,8 +165,6 @@ pub proof fn number(source: Source, at: Int, width: Int, given: Int) {
   claim source.number_at(at, width)
     == FoundNumber { number: given, end: at + padding(at, width).size + width }
 
-  split(source, at, padding(at, width), marshaling.digits(source.order, width, given))
-  zeros(source, at, width)
   reversed_digits(big_endian_bytes(given, width))
 }
 
