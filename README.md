@@ -61,16 +61,31 @@ hosts/c/demo.sh dist/power
 test/hosts.sh builds and runs that and the C tests, which also need libdbus. It prints timings too. On the machine that this was written on, a call of 216 bytes takes about 0.3 µs to decode or encode, and a 64 MiB dictionary of 17 million values takes about a second to decode.
 
 ## What's proved
-For every input:
+src/standard/ writes out the D-Bus standard's rules, with the choices in NOTES.md. It has its own grammar, alignments and limits, and the only code of the library's that it calls is `Value_descendants`. "Well formed" below means by those rules. The claims are in buswire.stet and proved.stet, and hold for every input.
+
+**Any call**
 - Decoding and encoding end, and never index out of range, overflow or panic. The process does still abort if memory or stack runs out, or if C passes a `kind` or an `order` that isn't one of the header's constants. The latter is checked on every call.
-- A decoded tree has no more values than you allowed, and no container's count reaches past the end of the list.
-- In a body that's accepted, every array's elements end exactly at its declared length, all padding is zero, every text is followed by a zero byte, at most 64 containers are open at once, and no bytes are left over. That's for the types that the signature's parser finds. The parser and its table of alignments are only tested.
-- No message is decoded, or built by `encode`, from a header that lacks a field required for its kind.
-- Every descriptor in a decoded tree is one that the header declared and you supplied. A tree is only encoded if its descriptors are within the count that you gave.
-- Every `string` in a tree that's decoded or encoded is UTF-8 with no zero byte.
+
+**Decoding**
+- `decode` accepts a message just when it's well formed, the descriptors that it declares or names were supplied, and it's within your limit on values. The header and the values that it returns are those that the bytes stand for.
+- So in both header and body, every array's elements end exactly at its declared length, all padding is zero, every text is followed by a zero byte, at most 64 containers are open at once, and no bytes are left over. Every field that's required for the message's kind is there, and no known field is given twice.
+- The tree has the shape that the signature gives, and what's inside a variant has the variant's own. Each container ends inside its parent, and there are no more values than you allowed. So once you've matched a signature, you can index the tree by it.
+- Every descriptor in the tree is one that the header declared and you supplied. Every `string` is UTF-8 with no zero byte, and every path, name and signature is well formed.
+- An accepted body is exactly the encoding of the values that are returned, unless one of them is a NaN.
+- `message_size` gives the size that the first 16 bytes declare. For a message that `decode` accepts, that's its real size.
+
+**Encoding**
+- `encode` succeeds just when the header and the tree meet those same rules, the tree's descriptors are within the count that you gave, and the message and its arrays aren't too long. What it writes is well formed, and decodes to the same header and values, given enough descriptors and a high enough limit on values.
+- `encode_reply` does the same, for a method call only. The reply goes to the sender in the header that you pass, has that header's serial as its reply serial, and is an error just when you name one. `expects_reply` is true just for a method call that doesn't have the flag for no reply.
+
+**Byte order**
+- What can be encoded in one order can be encoded in the other, and both decode to identical values. Whoever wrote a message, and however its header's fields are arranged, a body that encodes some values in either order decodes to just those values.
+
+The proofs are of the Stet source, and count all NaNs as one value.
 
 ## What's only tested
-- That well-formed messages are accepted, that their values are right and the same in either byte order, and that what's written reads back. Random trees are compared with a plain model (tests/model.tests), and one call that GLib wrote is decoded in both orders.
-- The header's own layout, the rules for names, paths, booleans and signatures, and how a reply is addressed.
-- That libdbus gives the same verdict, fields and values for a million messages, most of them damaged. NOTES.md lists where the two differ on purpose.
-- The largest message and arrays, through the built library.
+- That src/standard/ says what D-Bus means. libdbus gives the same verdict, fields and values for two million messages, most of them damaged, except where NOTES.md says that the two differ on purpose. Half of them come from a separate writer (test/random_message.h), with random types, descriptors, unknown fields, fields in any order and nesting around each limit. Random trees are also compared with a plain model (tests/model.tests), and one call that GLib wrote is decoded in both orders.
+- Which reason and place a refusal gives, and its words.
+- What only C can see: that texts point into the bytes that you passed, that `decode` keeps a NaN's bits and `encode` doesn't, and that the deepest message fits in `buswire_stet_deepest_stack` bytes of stack.
+- The largest message and arrays, through the built library, and that the work stops where your limit on values is reached.
+- The demo service.

@@ -92,6 +92,8 @@ export fn encode_reply(call: Header, reply: replies.Reply, values: [Value]) -> L
   replies.encode_reply(call, reply, values)
 }
 
+// The header that a reply should have. It's written out again here, so that a slip in the code
+// shows.
 pub spec fn reply_header(call: Header, reply: replies.Reply) -> Header {
   Header {
     order: call.order,
