@@ -40,6 +40,16 @@ static void a_string_is_a_c_string_inside_the_message(void) {
   buswire_drop_U8List(&bytes);
 }
 
+static void so_is_a_signature_that_was_left_out(void) {
+  buswire_U8List bytes = must_encode(method_return(TEXT("")), NULL, 0);
+  buswire_Message message = must_decode(bytes);
+  buswire_Bytes signature = message.header.signature;
+  CHECK((uintptr_t)signature.data - (uintptr_t)bytes.data < bytes.size);
+  CHECK(signature.size == 0 && strcmp((const char *)signature.data, "") == 0);
+  buswire_drop_Message(&message);
+  buswire_drop_U8List(&bytes);
+}
+
 // Stet code can't tell one NaN from another, so only C can see which bits it's given.
 static void a_nan_keeps_its_bits_until_it_is_encoded(uint64_t bits) {
   const uint64_t standard_nan = 0x7ff8000000000000;
@@ -211,6 +221,7 @@ int main(void) {
   _Static_assert(buswire_stet_deepest_stack < 300 << 10, "the documents give this as enough stack");
   bad_text_is_refused_without_stopping();
   a_string_is_a_c_string_inside_the_message();
+  so_is_a_signature_that_was_left_out();
   a_nan_keeps_its_bits_until_it_is_encoded(0xfff0000000000001);  // A signaling one.
   a_nan_keeps_its_bits_until_it_is_encoded(0x7ff8000000abcdef);  // A quiet one.
   threads_with_small_stacks_take_the_deepest_message();
