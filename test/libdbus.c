@@ -233,6 +233,31 @@ static DBusMessage *demarshal_without_field_10(buswire_Bytes bytes, uint32_t sup
   return demarshal(changed, supplied);
 }
 
+static bool is_inside(buswire_Bytes part, buswire_Bytes message) {
+  uintptr_t start = (uintptr_t)part.data - (uintptr_t)message.data;
+  return start <= message.size && part.size <= message.size - start;
+}
+
+static bool is_c_string_inside(buswire_Bytes text, buswire_Bytes message) {
+  return is_inside((buswire_Bytes){text.data, text.size + 1}, message)
+    && memchr(text.data, 0, text.size + 1) == text.data + text.size;
+}
+
+// No claim can say where a slice points, or what comes after it.
+static void check_pointers(const buswire_Message *message, buswire_Bytes bytes) {
+  const buswire_Header *header = &message->header;
+  buswire_BytesOrNone texts[] = {header->path, header->interface, header->member, header->error_name,
+                                 header->destination, header->sender, {true, header->signature}};
+  for (size_t i = 0; i < COUNT(texts); i++) CHECK(!texts[i].is_some || is_c_string_inside(texts[i].value, bytes));
+
+  for (size_t i = 0; i < message->values.size; i++) {
+    const buswire_Value *value = &message->values.data[i];
+    if (strchr("sog", letters[value->kind])) CHECK(is_c_string_inside(value->string, bytes));
+    if (value->kind == buswire_Value_variant) CHECK(is_c_string_inside(value->variant.signature, bytes));
+    if (value->kind == buswire_Value_bytes) CHECK(is_inside(value->bytes, bytes));
+  }
+}
+
 // Returns whether this library accepted the bytes, which came with `supplied` descriptors.
 static bool compare(buswire_Bytes bytes, uint32_t supplied) {
   DBusMessage *theirs = demarshal(bytes, supplied);
@@ -240,6 +265,7 @@ static bool compare(buswire_Bytes bytes, uint32_t supplied) {
 
   bool is_accepted = ours.kind == buswire_MessageOrRefusal_ok, agree;
   if (is_accepted) {
+    check_pointers(&ours.ok, bytes);
     DBusMessageIter body;
     if (!theirs) theirs = demarshal_without_field_10(bytes, supplied);
     if (theirs) dbus_message_iter_init(theirs, &body);
