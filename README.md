@@ -50,7 +50,7 @@ dist/example  # Prints "got 80" and "send 36 bytes".
 
 An array of bytes is always the single node `bytes`. A node takes 32 bytes, and a large message can have hundreds of millions, so give `decode` a limit that suits your interface.
 
-**Memory.** A decoded message's texts and byte arrays point into the bytes that you passed, so keep those unchanged until you've finished with it. Free each successful result with its `buswire_drop_…` function. The library keeps no state, so any thread may call it, if it has `buswire_stet_deepest_stack` bytes of stack free (under 300 KiB).
+**Memory.** A decoded message's texts and byte arrays point into the bytes that you passed, so keep those unchanged until you've finished with it. Each text is also a C string, even the empty signature of a message that gives none. Free each successful result with its `buswire_drop_…` function. The library keeps no state, so any thread may call it, if it has `buswire_stet_deepest_stack` bytes of stack free (under 300 KiB).
 
 ## The demo
 hosts/c/power.c is a small power service that joins a real bus, takes descriptors and answers calls. This runs it on a private bus, and needs dbus-daemon, dbus-send, busctl and gdbus:
@@ -86,6 +86,6 @@ The proofs are of the Stet source, and count all NaNs as one value.
 ## What's only tested
 - That src/standard/ says what D-Bus means. libdbus gives the same verdict, fields and values for two million messages, most of them damaged, except where NOTES.md says that the two differ on purpose. Half of them come from a separate writer (test/random_message.h), with random types, descriptors, unknown fields, fields in any order and nesting around each limit. Random trees are also compared with a plain model (tests/model.tests), and one call that GLib wrote is decoded in both orders.
 - Which reason and place a refusal gives, and its words.
-- What only C can see: that texts point into the bytes that you passed, that `decode` keeps a NaN's bits and `encode` doesn't, and that the deepest message fits in `buswire_stet_deepest_stack` bytes of stack.
+- What only C can see: that each text is a C string inside the bytes that you passed, that `decode` keeps a NaN's bits and `encode` doesn't, and that the deepest message fits in `buswire_stet_deepest_stack` bytes of stack.
 - The largest message and arrays, through the built library, and that the work stops where your limit on values is reached.
 - The demo service.

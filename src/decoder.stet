@@ -120,7 +120,17 @@ fn read_header(edit input: Input, supplied_descriptors: u32, max_values: u32) ->
   }
 
   input.align(8)
+  if found.signature.is_empty() { found.signature = empty_text_in(fields.bytes) }
   found
+}
+
+// C can read any of a message's texts up to a zero byte, but the constant "" has none after it.
+// A header with any fields has a zero, which ends a field's type.
+fn empty_text_in(header_bytes: [u8]) -> [u8] {
+  claim result.is_empty()
+
+  zero = header_bytes.find_or_end(0)
+  header_bytes[zero..zero]
 }
 
 fn read_field(edit input: Input, field: Field, edit found: Header) fails Refusal {
