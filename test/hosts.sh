@@ -14,3 +14,6 @@ dist/libdbus
 
 compile hosts/c/power.c -o dist/power
 hosts/c/demo.sh dist/power
+
+compile test/service.c -o dist/service
+dist/service dist/power dist/bus

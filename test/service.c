@@ -1,0 +1,114 @@
+// Plays the bus for hosts/c/power.c, so as to send it what an ordinary client's tools won't.
+// Usage: service PATH_OF_THE_SERVICE PATH_FOR_A_SOCKET
+#define _GNU_SOURCE
+#include <endian.h>
+#include <sys/socket.h>
+#include <sys/un.h>
+#include <sys/wait.h>
+#include <unistd.h>
+#include "check.h"
+
+static const char *service_path, *socket_path;
+static pid_t service;
+static int connection;
+
+static void send_bytes(buswire_Bytes bytes) {
+  CHECK(send(connection, bytes.data, bytes.size, MSG_NOSIGNAL) == (ssize_t)bytes.size);
+}
+
+static void receive_bytes(void *into, size_t size) { CHECK(recv(connection, into, size, MSG_WAITALL) == (ssize_t)size); }
+
+// The header's texts last until the next call.
+static buswire_Header receive_header(void) {
+  static uint8_t bytes[1024];
+  receive_bytes(bytes, buswire_prefix_size);
+  buswire_IntOrRefusal size = buswire_message_size((buswire_Bytes){bytes, buswire_prefix_size});
+  CHECK(size.kind == buswire_IntOrRefusal_ok && (size_t)size.ok <= sizeof bytes);
+  receive_bytes(bytes + buswire_prefix_size, (size_t)size.ok - buswire_prefix_size);
+
+  buswire_Message message = must_decode((buswire_U8List){bytes, (size_t)size.ok, 0});
+  buswire_Header header = message.header;
+  buswire_drop_Message(&message);
+  return header;
+}
+
+static void send_message(buswire_Header header, const buswire_Value *values, size_t count) {
+  buswire_U8List bytes = must_encode(header, values, count);
+  send_bytes(bytes_of(bytes));
+  buswire_drop_U8List(&bytes);
+}
+
+static void start_service(void) {
+  struct sockaddr_un address = {.sun_family = AF_UNIX};
+  CHECK(strlen(socket_path) < sizeof address.sun_path);
+  strcpy(address.sun_path, socket_path);
+  unlink(socket_path);
+  int listener = socket(AF_UNIX, SOCK_STREAM | SOCK_CLOEXEC, 0);
+  CHECK(bind(listener, (struct sockaddr *)&address, sizeof address) == 0 && listen(listener, 1) == 0);
+
+  CHECK((service = fork()) >= 0);
+  if (service == 0) {
+    CHECK(freopen("/dev/null", "w", stderr));  // It logs each message that it refuses.
+    execl(service_path, service_path, socket_path, NULL);
+    _exit(127);
+  }
+  CHECK((connection = accept(listener, NULL, NULL)) >= 0);
+  CHECK(close(listener) == 0 && unlink(socket_path) == 0);
+
+  char greeting[sizeof "\0AUTH EXTERNAL\r\nDATA\r\nNEGOTIATE_UNIX_FD\r\nBEGIN\r\n" - 1];
+  receive_bytes(greeting, sizeof greeting);
+  send_bytes(TEXT("DATA\r\nOK 0\r\nAGREE_UNIX_FD\r\n"));
+  CHECK(same_bytes(receive_header().member.value, TEXT("Hello")));
+  CHECK(same_bytes(receive_header().member.value, TEXT("RequestName")));
+}
+
+// Ends the bus, and returns the service's exit code.
+static int stop_service(void) {
+  int status;
+  CHECK(close(connection) == 0 && waitpid(service, &status, 0) == service && WIFEXITED(status));
+  return WEXITSTATUS(status);
+}
+
+static buswire_Header call_of(buswire_Bytes member, buswire_Bytes signature) {
+  return (buswire_Header){.kind = buswire_Kind_method_call, .serial = 7, .path = {true, TEXT("/org/example/Power")},
+                          .member = {true, member}, .sender = {true, TEXT(":1.7")}, .signature = signature};
+}
+
+// Passes over the errors that earlier calls got.
+static void check_that_it_answers(void) {
+  send_message(call_of(TEXT("GetSettings"), TEXT("")), NULL, 0);
+  buswire_Header reply;
+  do reply = receive_header(); while (reply.kind == buswire_Kind_error);
+  CHECK(reply.kind == buswire_Kind_method_return && same_bytes(reply.signature, TEXT("a{sv}")));
+}
+
+// Sends a message's first 16 bytes, and then as many zeros as those declare.
+static void send_sized(bool is_big, uint32_t fields_size, uint32_t body_size) {
+  uint32_t prefix[] = {0, body_size, 1, fields_size};
+  for (size_t i = 1; i < COUNT(prefix); i++) prefix[i] = is_big ? htobe32(prefix[i]) : htole32(prefix[i]);
+  memcpy(prefix, is_big ? "B\1\0\1" : "l\1\0\1", 4);
+  send_bytes((buswire_Bytes){(const uint8_t *)prefix, sizeof prefix});
+
+  static uint8_t zeros[1 << 20];
+  for (size_t left = ((size_t)fields_size + 7) / 8 * 8 + body_size; left > 0;) {
+    size_t size = left < sizeof zeros ? left : sizeof zeros;
+    send_bytes((buswire_Bytes){zeros, size});
+    left -= size;
+  }
+}
+
+// A bus checks a message's size before it adds the sender's field, which takes 16 bytes or so.
+static void it_outlives_a_message_that_the_bus_made_too_long(void) {
+  start_service();
+  send_sized(false, 96, buswire_max_message_size - 96);
+  check_that_it_answers();
+  CHECK(stop_service() == 0);
+}
+
+int main(int argc, char **argv) {
+  CHECK(argc == 3);
+  service_path = argv[1];
+  socket_path = argv[2];
+  alarm(120);  // A service that never answers fails the test, and then ends with its bus.
+  it_outlives_a_message_that_the_bus_made_too_long();
+}
