@@ -2,18 +2,32 @@
 // Usage: service PATH_OF_THE_SERVICE PATH_FOR_A_SOCKET
 #define _GNU_SOURCE
 #include <endian.h>
+#include <fcntl.h>
 #include <sys/socket.h>
 #include <sys/un.h>
 #include <sys/wait.h>
 #include <unistd.h>
 #include "check.h"
+#include "random_message.h"
 
 static const char *service_path, *socket_path;
 static pid_t service;
 static int connection;
 
+// Every descriptor that's sent is this pipe's writing end, so the other end shows if one is left open.
+static int pipe_ends[2];
+
 static void send_bytes(buswire_Bytes bytes) {
   CHECK(send(connection, bytes.data, bytes.size, MSG_NOSIGNAL) == (ssize_t)bytes.size);
+}
+
+static void send_with_descriptors(buswire_Bytes bytes, uint32_t count) {
+  union { struct cmsghdr rights; char bytes[CMSG_SPACE(MAX_DESCRIPTORS * sizeof(int))]; } control = {
+    {.cmsg_len = CMSG_LEN(count * sizeof(int)), .cmsg_level = SOL_SOCKET, .cmsg_type = SCM_RIGHTS}};
+  for (uint32_t i = 0; i < count; i++) memcpy(CMSG_DATA(&control.rights) + i * sizeof(int), &pipe_ends[1], sizeof(int));
+  struct msghdr packet = {.msg_iov = &(struct iovec){(void *)bytes.data, bytes.size}, .msg_iovlen = 1,
+                          .msg_control = &control, .msg_controllen = CMSG_SPACE(count * sizeof(int))};
+  CHECK(sendmsg(connection, &packet, MSG_NOSIGNAL) == (ssize_t)bytes.size);
 }
 
 static void receive_bytes(void *into, size_t size) { CHECK(recv(connection, into, size, MSG_WAITALL) == (ssize_t)size); }
@@ -54,6 +68,7 @@ static void start_service(void) {
   }
   CHECK((connection = accept(listener, NULL, NULL)) >= 0);
   CHECK(close(listener) == 0 && unlink(socket_path) == 0);
+  CHECK(pipe2(pipe_ends, O_NONBLOCK | O_CLOEXEC) == 0);
 
   char greeting[sizeof "\0AUTH EXTERNAL\r\nDATA\r\nNEGOTIATE_UNIX_FD\r\nBEGIN\r\n" - 1];
   receive_bytes(greeting, sizeof greeting);
@@ -83,11 +98,11 @@ static void check_that_it_answers(void) {
 }
 
 // Sends a message's first 16 bytes, and then as many zeros as those declare.
-static void send_sized(bool is_big, uint32_t fields_size, uint32_t body_size) {
+static void send_sized(bool is_big, uint32_t fields_size, uint32_t body_size, uint32_t descriptors) {
   uint32_t prefix[] = {0, body_size, 1, fields_size};
   for (size_t i = 1; i < COUNT(prefix); i++) prefix[i] = is_big ? htobe32(prefix[i]) : htole32(prefix[i]);
   memcpy(prefix, is_big ? "B\1\0\1" : "l\1\0\1", 4);
-  send_bytes((buswire_Bytes){(const uint8_t *)prefix, sizeof prefix});
+  send_with_descriptors((buswire_Bytes){(const uint8_t *)prefix, sizeof prefix}, descriptors);
 
   static uint8_t zeros[1 << 20];
   for (size_t left = ((size_t)fields_size + 7) / 8 * 8 + body_size; left > 0;) {
@@ -100,8 +115,40 @@ static void send_sized(bool is_big, uint32_t fields_size, uint32_t body_size) {
 // A bus checks a message's size before it adds the sender's field, which takes 16 bytes or so.
 static void it_outlives_a_message_that_the_bus_made_too_long(void) {
   start_service();
-  send_sized(false, 96, buswire_max_message_size - 96);
+  send_sized(false, 96, buswire_max_message_size - 96, 0);
   check_that_it_answers();
+  CHECK(stop_service() == 0);
+}
+
+static void send_random_message(void) {
+  static Draft draft;
+  write_random_message(&draft);
+  for (int left = random() % 3; left > 0; left--) {
+    size_t at = random() % draft.size;
+    bool says_the_size = at == 0 || (3 <= at && at < 8) || (12 <= at && at < 16);
+    if (!says_the_size) draft.bytes[at] = (uint8_t)random();
+  }
+  send_with_descriptors((buswire_Bytes){draft.bytes, draft.size}, random() % (MAX_DESCRIPTORS + 1));
+}
+
+static uint32_t near(uint32_t size) { return size - 100 + random() % 400; }
+
+static void send_random_size(void) {
+  uint32_t fields_size = near(one_in(2) ? buswire_max_array_size : 100);
+  uint32_t body_size = near(one_in(2) ? buswire_max_message_size - fields_size : 100);
+  send_sized(one_in(2), fields_size, body_size, random() % (MAX_DESCRIPTORS + 1));
+}
+
+static void it_outlives_any_message_that_has_the_size_it_declares(void) {
+  start_service();
+  for (int round = 0; round < 20000; round++) {
+    if (round % 1000 == 0) send_random_size();
+    else send_random_message();
+    check_that_it_answers();
+  }
+
+  char byte;
+  CHECK(close(pipe_ends[1]) == 0 && read(pipe_ends[0], &byte, 1) == 0);
   CHECK(stop_service() == 0);
 }
 
@@ -111,4 +158,5 @@ int main(int argc, char **argv) {
   socket_path = argv[2];
   alarm(120);  // A service that never answers fails the test, and then ends with its bus.
   it_outlives_a_message_that_the_bus_made_too_long();
+  it_outlives_any_message_that_has_the_size_it_declares();
 }
