@@ -38,6 +38,7 @@ dist/example  # Prints "got 80" and "send 36 bytes".
 | `buswire_…` | What it does |
 |-|-|
 | `message_size` | Gives a message's size from its first 16 bytes, so that you know how much to read |
+| `declared_size` | Says how much to skip if `message_size` finds a message too long. Any client may cause that, since a bus adds the sender's name after it has checked the size |
 | `decode` | Checks and decodes one message, given how many descriptors came with it and how many values you'll take |
 | `expects_reply`, `encode_reply` | Say whether a caller is waiting, and build its result or its error |
 | `encode` | Builds any message, such as a signal, from a header and a tree |
@@ -72,7 +73,7 @@ src/standard/ writes out the D-Bus standard's rules, with the choices in NOTES.m
 - The tree has the shape that the signature gives, and what's inside a variant has the variant's own. Each container ends inside its parent, and there are no more values than you allowed. So once you've matched a signature, you can index the tree by it.
 - Every descriptor in the tree is one that the header declared and you supplied. Every `string` is UTF-8 with no zero byte, and every path, name and signature is well formed.
 - An accepted body is exactly the encoding of the values that are returned, unless one of them is a NaN.
-- `message_size` gives the size that the first 16 bytes declare. For a message that `decode` accepts, that's its real size.
+- `declared_size` gives the size that the first 16 bytes declare, whenever their byte order and version are right, and `message_size` does if it's also within the limits. For a message that `decode` accepts, that's its real size.
 
 **Encoding**
 - `encode` succeeds just when the header and the tree meet those same rules, the tree's descriptors are within the count that you gave, and the message and its arrays aren't too long. What it writes is well formed, and decodes to the same header and values, given enough descriptors and a high enough limit on values.
@@ -88,4 +89,4 @@ The proofs are of the Stet source, and count all NaNs as one value.
 - Which reason and place a refusal gives, and its words.
 - What only C can see: that each text is a C string inside the bytes that you passed, that `decode` keeps a NaN's bits and `encode` doesn't, and that the deepest message fits in `buswire_stet_deepest_stack` bytes of stack.
 - The largest message and arrays, through the built library, and that the work stops where your limit on values is reached.
-- The demo service.
+- The demo service, which also has to keep answering, and close every descriptor, through 20,000 random, damaged or overlong messages.

@@ -23,6 +23,17 @@ export fn message_size(prefix: [u8]) -> Size fails Refusal {
   decoder.message_size(prefix)
 }
 
+// Like `message_size`, but with no limits, so it may be as much as 8 GiB. A bus can pass on a
+// message that's too long, since it adds the sender's name. Use this to skip that message, and
+// never to make room for one.
+export fn declared_size(prefix: [u8]) -> Size fails Refusal {
+  claim terminates
+  claim succeeds == (prefix.size >= 16 and prefix[0] is 'l' | 'B' and prefix[3] == 1)
+  claim if succeeds { result >= 16 and framing.declared_size_of(prefix) == result }
+
+  decoder.declared_size(prefix)
+}
+
 // Checks and decodes exactly one message, which arrived with `supplied_descriptors` descriptors.
 // `max_values` limits the size of its tree, and header fields that are unknown may have that many
 // values again. The result points into `bytes`.

@@ -14,8 +14,8 @@ import ./wire { ByteOrder, max_array_size, max_message_size }
 // The texts and byte arrays in it point into the bytes that it was decoded from.
 pub data Message { header: Header, values: List<Value> }
 
-pub fn message_size(prefix: [u8]) -> Size fails Refusal {
-  claim framing.size_of(prefix) == if succeeds { result } else { none }
+pub fn declared_size(prefix: [u8]) -> Size fails Refusal {
+  claim framing.declared_size_of(prefix) == if succeeds { result } else { none }
 
   if prefix.size < prefix_size { fail Reason.truncated.at_offset(prefix.size) }
   order = byte_order(prefix[0])
@@ -24,11 +24,17 @@ pub fn message_size(prefix: [u8]) -> Size fails Refusal {
   }
 
   fields_size: Int = order.load32(prefix, header.fields_size_offset)
-  if fields_size > max_array_size {
+  prefix_size + fields_size.round_up(8) + order.load32(prefix, header.body_size_offset)
+}
+
+pub fn message_size(prefix: [u8]) -> Size fails Refusal {
+  claim framing.size_of(prefix) == if succeeds { result } else { none }
+
+  size = declared_size(prefix)
+  if byte_order(prefix[0]).load32(prefix, header.fields_size_offset) > max_array_size {
     fail Reason.array_too_long.at_offset(header.fields_size_offset)
   }
 
-  size = wire.aligned(prefix_size + fields_size, 8) + order.load32(prefix, header.body_size_offset)
   if size > max_message_size {
     fail Reason.message_too_long.at_offset(header.body_size_offset)
   }

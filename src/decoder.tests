@@ -67,6 +67,16 @@ test "a size is refused before the daemon makes room for it" {
   expect reason_for(hex("42010001 00000000 00000001 04000001")) == :array_too_long
 }
 
+test "a message that's too long still has a size to skip" {
+  expect declared_size(hex("42010001 07fffff1 00000001 00000000")) == (1 << 27) + 1
+  expect declared_size(hex("6c010001 02000000 01000000 01000004")) == (1 << 26) + 26
+  expect declared_size(hex("42010001 ffffffff 00000001 ffffffff")) == (1 << 33) + 15
+  expect declared_size(hex("42010002 00000000 00000001 00000000")) fails Refusal {
+    reason: :bad_version,
+    ..,
+  }
+}
+
 fn with_byte(offset: Size, byte: u8) -> Reason? {
   var bytes = hex(little_call)
   bytes[offset] = byte

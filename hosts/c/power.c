@@ -86,6 +86,10 @@ static bool receive(uint8_t *into, size_t size, Descriptors *descriptors) {
   return true;
 }
 
+static void receive_rest(uint8_t *into, size_t size, Descriptors *descriptors) {
+  if (!receive(into, size, descriptors)) errx(1, "the bus left partway through a message");
+}
+
 static void call_bus(const char *member, const char *signature, buswire_ValueSlice values) {
   buswire_Header header = {
     .kind = buswire_Kind_method_call,
@@ -190,33 +194,51 @@ static void answer(const buswire_Header *call, buswire_ValueList values, const D
   else reply_error(call, "org.freedesktop.DBus.Error.UnknownMethod", "There's no such method.");
 }
 
-// Handles one message, or returns false if the bus has gone.
-static bool serve(void) {
-  Descriptors descriptors = {0};
-  uint8_t prefix[buswire_prefix_size];
-  if (!receive(prefix, sizeof prefix, &descriptors)) return false;
-
-  buswire_IntOrRefusal measured = buswire_message_size((buswire_Bytes){prefix, sizeof prefix});
-  if (measured.kind == buswire_IntOrRefusal_failed) {
-    log_refusal(measured.failed);
-    errx(1, "the next message can't be found");
-  }
-
-  size_t size = (size_t)measured.ok;
+static void take_message(buswire_Bytes prefix, size_t size, Descriptors *descriptors) {
   uint8_t *bytes = malloc(size);
   if (!bytes) err(1, "malloc");
-  memcpy(bytes, prefix, sizeof prefix);
-  if (!receive(bytes + sizeof prefix, size - sizeof prefix, &descriptors)) errx(1, "the bus left partway through a message");
+  memcpy(bytes, prefix.data, prefix.size);
+  receive_rest(bytes + prefix.size, size - prefix.size, descriptors);
 
-  buswire_MessageOrRefusal message = buswire_decode((buswire_Bytes){bytes, size}, descriptors.count, MAX_VALUES);
+  buswire_MessageOrRefusal message = buswire_decode((buswire_Bytes){bytes, size}, descriptors->count, MAX_VALUES);
   if (message.kind == buswire_MessageOrRefusal_ok) {
-    if (message.ok.header.kind == buswire_Kind_method_call) answer(&message.ok.header, message.ok.values, &descriptors);
+    if (message.ok.header.kind == buswire_Kind_method_call) answer(&message.ok.header, message.ok.values, descriptors);
     buswire_drop_Message(&message.ok);
   } else {
     log_refusal(message.failed);
   }
 
   free(bytes);  // The message pointed into these until now.
+}
+
+// Any client can have the bus pass on a message that's too long, so that mustn't end the service.
+static void skip_message(buswire_Bytes prefix, Descriptors *descriptors) {
+  buswire_IntOrRefusal declared = buswire_declared_size(prefix);
+  if (declared.kind == buswire_IntOrRefusal_failed) errx(1, "the next message can't be found");
+
+  uint8_t ignored[1 << 16];
+  for (uint64_t left = (uint64_t)declared.ok - prefix.size; left > 0;) {
+    size_t size = left < sizeof ignored ? left : sizeof ignored;
+    receive_rest(ignored, size, descriptors);
+    left -= size;
+  }
+}
+
+// Handles one message, or returns false if the bus has gone.
+static bool serve(void) {
+  Descriptors descriptors = {0};
+  uint8_t start[buswire_prefix_size];
+  if (!receive(start, sizeof start, &descriptors)) return false;
+
+  buswire_Bytes prefix = {start, sizeof start};
+  buswire_IntOrRefusal measured = buswire_message_size(prefix);
+  if (measured.kind == buswire_IntOrRefusal_ok) {
+    take_message(prefix, (size_t)measured.ok, &descriptors);
+  } else {
+    log_refusal(measured.failed);
+    skip_message(prefix, &descriptors);
+  }
+
   for (uint32_t i = 0; i < descriptors.count; i++) close(descriptors.items[i]);
   return true;
 }

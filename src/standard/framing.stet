@@ -21,12 +21,18 @@ pub spec fn contents_of(bytes: [u8], supplied_descriptors: Int, max_values: Int)
 }
 
 // The size that a message declares: 16 bytes, its header's fields, padding and its body.
-pub spec fn size_of(bytes: [u8]) -> Int? {
+pub spec fn declared_size_of(bytes: [u8]) -> Int? {
   if bytes.size < 16 or bytes[3] != 1 { return none }
   source = Source { bytes, order: try order_of(bytes[0]) }
   body = (try source.number_at(4, 4)).number
   fields = (try source.number_at(12, 4)).number
-  size = 16 + fields + layout.padding_size(fields, 8) + body
+  16 + fields + layout.padding_size(fields, 8) + body
+}
+
+// The same, if it's within the limits.
+pub spec fn size_of(bytes: [u8]) -> Int? {
+  size = try declared_size_of(bytes)
+  fields = (try Source { bytes, order: try order_of(bytes[0]) }.number_at(12, 4)).number
   if fields <= 1 << 26 and size <= 1 << 27 { size } else { none }
 }
 
