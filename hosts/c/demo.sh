@@ -42,9 +42,11 @@ expect '()' by_gdbus Configure "{'Fans': <[(1, <'quiet'>)]>, 'ChargeLimit': <uin
 expect "failed: Call failed: That setting isn't possible." \
   by_busctl Configure 'a{sv}' 2 SavesPower b true ChargeLimit s full
 
-# This has more values than the service allows, so it's dropped.
+# These have more values than the service allows, so they change nothing.
 expect '' by_busctl --expect-reply=no Configure 'a{sv}' 2 SavesPower b true Fans au 2000 $(seq 2000)
 await grep 'refused: the message has more values than the caller allowed' log
+expect 'failed: Call failed: That call has too many values.' \
+  by_busctl --timeout=10 Configure 'a{sv}' 2 SavesPower b true Fans au 2000 $(seq 2000)
 expect 'a{sv} 2 "ChargeLimit" u 80 "SavesPower" b false' by_busctl GetSettings
 
 printf 12345 >firmware
