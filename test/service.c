@@ -89,12 +89,14 @@ static buswire_Header call_of(buswire_Bytes member, buswire_Bytes signature) {
                           .member = {true, member}, .sender = {true, TEXT(":1.7")}, .signature = signature};
 }
 
-// Passes over the errors that earlier calls got.
-static void check_that_it_answers(void) {
+// Returns how many errors came first, for earlier calls.
+static int check_that_it_answers(void) {
   send_message(call_of(TEXT("GetSettings"), TEXT("")), NULL, 0);
   buswire_Header reply;
-  do reply = receive_header(); while (reply.kind == buswire_Kind_error);
+  int errors = 0;
+  while ((reply = receive_header()).kind == buswire_Kind_error) errors++;
   CHECK(reply.kind == buswire_Kind_method_return && same_bytes(reply.signature, TEXT("a{sv}")));
+  return errors;
 }
 
 // Sends a message's first 16 bytes, and then as many zeros as those declare.
@@ -152,6 +154,46 @@ static void it_outlives_any_message_that_has_the_size_it_declares(void) {
   CHECK(stop_service() == 0);
 }
 
+// The service has none of the methods that these tests call.
+static void check_that_it_gets_one_error(const buswire_Header *call) {
+  if (buswire_expects_reply(call)) {
+    buswire_Header reply = receive_header();
+    CHECK(reply.kind == buswire_Kind_error && reply.reply_serial.value == call->serial);
+    CHECK(reply.destination.is_some == call->sender.is_some);
+    CHECK(!call->sender.is_some || same_bytes(reply.destination.value, call->sender.value));
+  }
+  CHECK(check_that_it_answers() == 0);
+}
+
+static void a_caller_that_waits_is_answered_whatever_its_body(void) {
+  static Draft draft;
+  start_service();
+  for (int round = 0; round < 20000; round++) {
+    write_random_message(&draft);
+    buswire_Bytes bytes = {draft.bytes, draft.size};
+    buswire_MessageOrRefusal intact = buswire_decode(bytes, draft.descriptors, 1024);
+    if (intact.kind == buswire_MessageOrRefusal_failed) continue;
+
+    uint32_t body_size;
+    memcpy(&body_size, draft.bytes + 4, 4);
+    body_size = draft.is_big ? be32toh(body_size) : le32toh(body_size);
+    if (body_size > 0) draft.bytes[draft.size - 1 - random() % body_size] = (uint8_t)random();
+    send_with_descriptors(bytes, draft.descriptors);
+    check_that_it_gets_one_error(&intact.ok.header);
+    buswire_drop_Message(&intact.ok);
+  }
+
+  static buswire_Value values[2000];
+  buswire_Header call = call_of(TEXT("SetFans"), TEXT("au"));
+  for (uint32_t count = 1; count < COUNT(values); count++) {
+    values[0] = VALUE(array, count);
+    values[count] = VALUE(uint32, count);
+    send_message(call, values, 1 + count);
+    check_that_it_gets_one_error(&call);
+  }
+  CHECK(stop_service() == 0);
+}
+
 int main(int argc, char **argv) {
   CHECK(argc == 3);
   service_path = argv[1];
@@ -159,4 +201,5 @@ int main(int argc, char **argv) {
   alarm(120);  // A service that never answers fails the test, and then ends with its bus.
   it_outlives_a_message_that_the_bus_made_too_long();
   it_outlives_any_message_that_has_the_size_it_declares();
+  a_caller_that_waits_is_answered_whatever_its_body();
 }
