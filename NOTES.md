@@ -2,8 +2,8 @@
 
 ## Open questions
 - **Are spare descriptors an error?** SPEC.md refuses only a descriptor that wasn't supplied. A daemon that reads a stream may already hold the next message's descriptors, so more than the header declares are accepted, but the body can't name them. A daemon that reads exactly one message at a time has to close any spare ones.
-- **What should become of a kind of message that D-Bus may add later?** The standard says to ignore it. It's refused with a reason of its own, `unknown_kind`, so that the daemon can drop the message and keep the connection. A refusal has no header, so that's only safe for a daemon that reads one message at a time, and so knows which descriptors to close.
-- **How much memory may one message take?** A legal message of 128 MiB can have a tree of many gigabytes, and SPEC.md gives no budget. So the daemon says in each call how many values it will take. A call with more is refused without its header, so it gets no reply, and its sender times out.
+- **What should become of a kind of message that D-Bus may add later?** The standard says to ignore it. It's refused with a reason of its own, `unknown_kind`, so that the daemon can drop the message and keep the connection. Its header can't be decoded, so that's only safe for a daemon that reads one message at a time, and so knows which descriptors to close.
+- **How much memory may one message take?** A legal message of 128 MiB can have a tree of many gigabytes, and SPEC.md gives no budget. So the daemon says in each call how many values it will take. A call with more is refused, and the daemon can answer it with an error.
 
 ## Rules that must always hold
 1. No message, however hostile, crashes or hangs the daemon, or gives it more values than it allowed.

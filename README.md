@@ -40,6 +40,7 @@ dist/example  # Prints "got 80" and "send 36 bytes".
 | `message_size` | Gives a message's size from its first 16 bytes, so that you know how much to read |
 | `declared_size` | Says how much to skip if `message_size` finds a message too long. Any client may cause that, since a bus adds the sender's name after it has checked the size |
 | `decode` | Checks and decodes one message, given how many descriptors came with it and how many values you'll take |
+| `decode_header` | Does the same without looking at the body, so that you can answer a call that `decode` refused, or ask your policy first |
 | `expects_reply`, `encode_reply` | Say whether a caller is waiting, and build its result or its error |
 | `encode` | Builds any message, such as a signal, from a header and a tree |
 | `Value_descendants` | Says how many nodes to skip to reach a value's next sibling |
@@ -51,7 +52,9 @@ dist/example  # Prints "got 80" and "send 36 bytes".
 
 An array of bytes is always the single node `bytes`. A node takes 32 bytes, and a large message can have hundreds of millions, so give `decode` a limit that suits your interface.
 
-**Memory.** A decoded message's texts and byte arrays point into the bytes that you passed, so keep those unchanged until you've finished with it. Each text is also a C string, even the empty signature of a message that gives none. Free each successful result with its `buswire_drop_…` function. The library keeps no state, so any thread may call it, if it has `buswire_stet_deepest_stack` bytes of stack free (under 300 KiB).
+**Descriptors.** If you read ahead and queue descriptors, take a message's `descriptor_count` off the queue even when `decode` refuses it, or the next caller will get them. `decode_header` gives that count. If the header is refused too, you can't know it, and have to close the connection. The demo avoids that by reading one message at a time.
+
+**Memory.** A decoded message's texts and byte arrays point into the bytes that you passed, so keep those unchanged until you've finished with it. Each text is also a C string, even the empty signature of a message that gives none. Free each message, list of bytes or text that you're given with its `buswire_drop_…` function. The library keeps no state, so any thread may call it, if it has `buswire_stet_deepest_stack` bytes of stack free (under 300 KiB).
 
 ## The demo
 hosts/c/power.c is a small power service that joins a real bus, takes descriptors and answers calls. This runs it on a private bus, and needs dbus-daemon, dbus-send, busctl and gdbus:
@@ -73,6 +76,7 @@ src/standard/ writes out the D-Bus standard's rules, with the choices in NOTES.m
 - The tree has the shape that the signature gives, and what's inside a variant has the variant's own. Each container ends inside its parent, and there are no more values than you allowed. So once you've matched a signature, you can index the tree by it.
 - Every descriptor in the tree is one that the header declared and you supplied. Every `string` is UTF-8 with no zero byte, and every path, name and signature is well formed.
 - An accepted body is exactly the encoding of the values that are returned, unless one of them is a NaN.
+- `decode_header` succeeds just when the message has the size that it declares and its header meets those same rules. It gives the header that `decode` would, and it finds that of anything `encode` writes, however many values that has.
 - `declared_size` gives the size that the first 16 bytes declare, whenever their byte order and version are right, and `message_size` does if it's also within the limits. For a message that `decode` accepts, that's its real size.
 
 **Encoding**
@@ -89,4 +93,4 @@ The proofs are of the Stet source, and count all NaNs as one value.
 - Which reason and place a refusal gives, and its words.
 - What only C can see: that each text is a C string inside the bytes that you passed, that `decode` keeps a NaN's bits and `encode` doesn't, and that the deepest message fits in `buswire_stet_deepest_stack` bytes of stack.
 - The largest message and arrays, through the built library, and that the work stops where your limit on values is reached.
-- The demo service, which also has to keep answering, and close every descriptor, through 20,000 random, damaged or overlong messages.
+- The demo service, which also has to keep answering, and close every descriptor, through 20,000 random, damaged or overlong messages, and to send one error to a waiting caller whose body is refused.

@@ -64,6 +64,22 @@ export fn decode(bytes: [u8], supplied_descriptors: u32, max_values: u32) -> Mes
   decoder.decode(bytes, supplied_descriptors, max_values)
 }
 
+// Like `decode`, and for the same whole message, but this doesn't look at the body. Use it to
+// answer a call that `decode` refused, or to learn how many descriptors were that message's.
+export fn decode_header(bytes: [u8], supplied_descriptors: u32, max_values: u32) -> Header
+    fails Refusal {
+  spec expected = framing.valid_header_of(bytes, supplied_descriptors, max_values)
+
+  claim succeeds == (expected is not none)
+  claim if succeeds { expected is some((found, _)) and found == result }
+  claim terminates
+  claim if succeeds {
+    result.has_required_fields() and result.descriptor_count <= supplied_descriptors
+  }
+
+  decoder.decode_header(bytes, supplied_descriptors, max_values)
+}
+
 // Builds a message in the header's byte order. It has to meet all the rules that `decode` checks.
 // Send `descriptor_count` descriptors with it.
 export fn encode(header: Header, values: [Value]) -> List<u8> fails Refusal {

@@ -1,6 +1,8 @@
 // What a daemon can count on, in terms of the calls that it makes.
 
-import ./buswire { decode, encode, encode_reply, expects_reply, message_size, reply_header }
+import ./buswire {
+  decode, decode_header, encode, encode_reply, expects_reply, message_size, reply_header,
+}
 import ./src/decoder { Message }
 import ./src/header { Header }
 import ./src/lemmas/decoded
@@ -78,6 +80,25 @@ pub proof fn a_message_reads_back(header: Header, values: [Value], supplied: u32
   claim if encode(header, values) returns bytes {
     message = decode(bytes, supplied, max_values)
     message.header == header and identical(message.values, values)
+  }
+
+  if encode(header, values) returns bytes {
+    messages_read_back.message(header, values, bytes, supplied, max_values)
+  }
+}
+
+// A policy that goes by the header alone sees the same call as the code that carries it out.
+pub proof fn both_decoders_give_one_header(bytes: [u8], supplied: u32, max_values: u32) {
+  claim if decode(bytes, supplied, max_values) returns message {
+    decode_header(bytes, supplied, max_values) == message.header
+  }
+}
+
+// However far a call is over the limit on values, the daemon can learn whom to tell.
+pub proof fn a_header_reads_back(header: Header, values: [Value], supplied: u32, max_values: u32) {
+  require supplied >= header.descriptor_count
+  claim if encode(header, values) returns bytes {
+    decode_header(bytes, supplied, max_values) == header
   }
 
   if encode(header, values) returns bytes {

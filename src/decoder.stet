@@ -6,7 +6,7 @@ import ./header { Field, Header, Kind, prefix_size }
 import ./input { Input }
 import ./reader
 import ./refusal { Reason, Refusal }
-import ./signature
+import ./signature { Signature }
 import ./standard/framing { Progress }
 import ./value { Value }
 import ./wire { ByteOrder, max_array_size, max_message_size }
@@ -43,21 +43,37 @@ pub fn message_size(prefix: [u8]) -> Size fails Refusal {
 }
 
 pub fn decode(bytes: [u8], supplied_descriptors: u32, max_values: u32) -> Message fails Refusal {
+  var input = open_message(bytes)
+  found = read_header(edit input, supplied_descriptors, max_values)
+  body = check_header(found, supplied_descriptors)
+  values = reader.read_values(edit input, body.types(), found.descriptor_count, max_values)
+  if not input.is_done() { fail Reason.trailing_bytes.at_offset(input.at) }
+  Message { header: found, values }
+}
+
+pub fn decode_header(bytes: [u8], supplied_descriptors: u32, max_values: u32) -> Header
+    fails Refusal {
+  var input = open_message(bytes)
+  found = read_header(edit input, supplied_descriptors, max_values)
+  _ = check_header(found, supplied_descriptors)
+  found
+}
+
+inline fn open_message(bytes: [u8]) -> Input fails Refusal {
   size = message_size(bytes)
   if bytes.size < size { fail Reason.truncated.at_offset(bytes.size) }
   if bytes.size > size { fail Reason.trailing_bytes.at_offset(size) }
+  Input(bytes, byte_order(bytes[0]))
+}
 
-  var input = Input(bytes, byte_order(bytes[0]))
-  found = read_header(edit input, supplied_descriptors, max_values)
+// Returns the types of the body.
+inline fn check_header(found: Header, supplied_descriptors: u32) -> Signature fails Refusal {
   found.check()
   if found.descriptor_count > supplied_descriptors {
     fail Reason.missing_descriptor.in_field(:descriptor_count)
   }
 
-  body = signature.parse(found.signature) catch reason { fail reason.in_field(:signature) }
-  values = reader.read_values(edit input, body.types(), found.descriptor_count, max_values)
-  if not input.is_done() { fail Reason.trailing_bytes.at_offset(input.at) }
-  Message { header: found, values }
+  signature.parse(found.signature) catch reason { fail reason.in_field(:signature) }
 }
 
 fn byte_order(mark: u8) -> ByteOrder fails Refusal {

@@ -119,6 +119,29 @@ test "the body has just what its signature says" {
   expect reason_for(method_return("08016700 017900", "")) == :truncated
 }
 
+test "a message that's refused for its body still has a header" {
+  bytes = method_return("08016700 01680000 09017500 00000001", each("", "00000000", "00000001"))
+  expect decode(bytes, 1, 0) fails Refusal { .. }
+  expect decode_header(bytes, 1, 0) == Header {
+    order: :big,
+    kind: :method_return,
+    serial: 2,
+    reply_serial: 1,
+    signature: "h",
+    descriptor_count: 1,
+  }
+}
+
+test "a header by itself is checked just as strictly" {
+  (fields, expected) = each(
+    ("08016700 016100", Reason.bad_signature),
+    ("09017500 00000001", Reason.missing_descriptor),
+    ("07017300 00000001 2f00", Reason.bad_name),
+  )
+  expect decode_header(method_return(fields), 0, 0) fails Refusal { reason, .. }
+    and reason == expected
+}
+
 test "a descriptor has to be both declared and supplied" {
   (declared, supplied, named) = (each(0..3), each(0..3), each(0..3))
   bytes = method_return("08016700 01680000 09017500 {declared.hex(8)}", named.hex(8))

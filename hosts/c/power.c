@@ -194,6 +194,17 @@ static void answer(const buswire_Header *call, buswire_ValueList values, const D
   else reply_error(call, "org.freedesktop.DBus.Error.UnknownMethod", "There's no such method.");
 }
 
+// Without an answer, the caller would wait until it timed out.
+static void refuse(buswire_Bytes bytes, uint32_t descriptor_count, buswire_Reason reason) {
+  buswire_HeaderOrRefusal call = buswire_decode_header(bytes, descriptor_count, MAX_VALUES);
+  if (call.kind == buswire_HeaderOrRefusal_failed) return;
+  if (reason == buswire_Reason_too_many_values) {
+    reply_error(&call.ok, "org.freedesktop.DBus.Error.LimitsExceeded", "That call has too many values.");
+  } else {
+    reply_error(&call.ok, "org.freedesktop.DBus.Error.InvalidArgs", "That call is malformed.");
+  }
+}
+
 static void take_message(buswire_Bytes prefix, size_t size, Descriptors *descriptors) {
   uint8_t *bytes = malloc(size);
   if (!bytes) err(1, "malloc");
@@ -206,6 +217,7 @@ static void take_message(buswire_Bytes prefix, size_t size, Descriptors *descrip
     buswire_drop_Message(&message.ok);
   } else {
     log_refusal(message.failed);
+    refuse((buswire_Bytes){bytes, size}, descriptors->count, message.failed.reason);
   }
 
   free(bytes);  // The message pointed into these until now.

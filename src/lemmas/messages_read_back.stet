@@ -11,8 +11,11 @@ import ./values_read_back as reads_back { has, split }
 
 pub proof fn message(header: Header, values: [Value], bytes: [u8], supplied: Int, max_values: Int) {
   require assembly.message_bytes(header, values) == bytes
-  require supplied >= header.descriptor_count, max_values >= values.size
-  claim identical(framing.contents_of(bytes, supplied, max_values), Contents { header, values })
+  require supplied >= header.descriptor_count
+  claim framing.valid_header_of(bytes, supplied, max_values) is some((found, _)) and found == header
+  claim if max_values >= values.size {
+    identical(framing.contents_of(bytes, supplied, max_values), Contents { header, values })
+  }
 
   source = Source { bytes, order: header.order }
   if assembly.field_array(header) is some(array)

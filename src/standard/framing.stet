@@ -6,18 +6,30 @@ import ../value { Value }
 import ../wire { ByteOrder }
 import ./layout { Scope, Source }
 import ./spelling
+import ./grammar
 
 pub spec data Contents { header: Header, values: [Value] }
 
 // What these bytes say, or none if they aren't exactly one acceptable message.
 pub spec fn contents_of(bytes: [u8], supplied_descriptors: Int, max_values: Int) -> Contents? {
+  (header, body_start) = try valid_header_of(bytes, supplied_descriptors, max_values)
+  source = Source { bytes, order: try order_of(bytes[0]) }
+  values = try source.body_at(body_start, header.signature, header.descriptor_count)
+  if values.size <= max_values { Contents { header, values } } else { none }
+}
+
+// The header and where the body starts, if these bytes are one message whose header is acceptable.
+pub spec fn valid_header_of(
+  bytes: [u8],
+  supplied_descriptors: Int,
+  max_values: Int,
+) -> (Header, Int)? {
   if size_of(bytes) != bytes.size { return none }
   source = Source { bytes, order: try order_of(bytes[0]) }
   (header, body_start) = try header_of(source, supplied_descriptors, max_values)
   if not is_valid(header) or header.descriptor_count > supplied_descriptors { return none }
-
-  values = try source.body_at(body_start, header.signature, header.descriptor_count)
-  if values.size <= max_values { Contents { header, values } } else { none }
+  if grammar.types_of(header.signature) is none { return none }
+  (header, body_start)
 }
 
 // The size that a message declares: 16 bytes, its header's fields, padding and its body.
