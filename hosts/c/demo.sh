@@ -52,3 +52,6 @@ expect 'a{sv} 2 "ChargeLimit" u 80 "SavesPower" b false' by_busctl GetSettings
 printf 12345 >firmware
 expect '(int64 5,)' by_gdbus MeasureFirmware 'handle 7' 7<firmware
 expect "failed: Error org.freedesktop.DBus.Error.UnknownMethod: There's no such method." by_dbus_send Configure
+
+# A second service can't have the name, so it would never be called.
+expect "failed: $(basename "$service"): the bus didn't grant the name $name" timeout 10 "$service" bus
