@@ -52,7 +52,8 @@ static void send_message(buswire_Header header, const buswire_Value *values, siz
   buswire_drop_U8List(&bytes);
 }
 
-static void start_service(void) {
+// Returns the serial of its request for a name.
+static uint32_t start_service(void) {
   struct sockaddr_un address = {.sun_family = AF_UNIX};
   CHECK(strlen(socket_path) < sizeof address.sun_path);
   strcpy(address.sun_path, socket_path);
@@ -74,7 +75,9 @@ static void start_service(void) {
   receive_bytes(greeting, sizeof greeting);
   send_bytes(TEXT("DATA\r\nOK 0\r\nAGREE_UNIX_FD\r\n"));
   CHECK(same_bytes(receive_header().member.value, TEXT("Hello")));
-  CHECK(same_bytes(receive_header().member.value, TEXT("RequestName")));
+  buswire_Header request = receive_header();
+  CHECK(same_bytes(request.member.value, TEXT("RequestName")));
+  return request.serial;
 }
 
 // Ends the bus, and returns the service's exit code.
@@ -194,6 +197,27 @@ static void a_caller_that_waits_is_answered_whatever_its_body(void) {
   CHECK(stop_service() == 0);
 }
 
+// RequestName's results are 1 to 4, and only 1 grants the name. Here 0 stands for an error.
+static int exit_code_after(buswire_Bytes sender, uint32_t result, bool is_about_the_name) {
+  buswire_Header answer = method_return(result == 0 ? TEXT("") : TEXT("u"));
+  answer.reply_serial.value = start_service() + !is_about_the_name;
+  answer.sender = (buswire_BytesOrNone){true, sender};
+  if (result == 0) {
+    answer.kind = buswire_Kind_error;
+    answer.error_name = (buswire_BytesOrNone){true, TEXT("org.freedesktop.DBus.Error.AccessDenied")};
+  }
+  send_message(answer, &VALUE(uint32, result), result != 0);
+  return stop_service();
+}
+
+static void it_fails_just_if_the_bus_itself_withholds_its_name(void) {
+  for (uint32_t result = 0; result <= 4; result++) {
+    CHECK(exit_code_after(TEXT("org.freedesktop.DBus"), result, true) == (result != 1));
+    CHECK(exit_code_after(TEXT("org.freedesktop.DBus"), result, false) == 0);
+    CHECK(exit_code_after(TEXT(":1.7"), result, true) == 0);
+  }
+}
+
 int main(int argc, char **argv) {
   CHECK(argc == 3);
   service_path = argv[1];
@@ -202,4 +226,5 @@ int main(int argc, char **argv) {
   it_outlives_a_message_that_the_bus_made_too_long();
   it_outlives_any_message_that_has_the_size_it_declares();
   a_caller_that_waits_is_answered_whatever_its_body();
+  it_fails_just_if_the_bus_itself_withholds_its_name();
 }
