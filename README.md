@@ -57,7 +57,7 @@ An array of bytes is always the single node `bytes`. A node takes 32 bytes, and 
 **Memory.** A decoded message's texts and byte arrays point into the bytes that you passed, so keep those unchanged until you've finished with it. Each text is also a C string, even the empty signature of a message that gives none. Free each message, list of bytes or text that you're given with its `buswire_drop_…` function. The library keeps no state, so any thread may call it, if it has `buswire_stet_deepest_stack` bytes of stack free (under 300 KiB).
 
 ## The demo
-hosts/c/power.c is a small power service that joins a real bus, takes descriptors and answers calls. This runs it on a private bus, and needs dbus-daemon, dbus-send, busctl and gdbus:
+hosts/c/power.c is a small power service that joins a real bus, takes descriptors and answers calls. It exits if the bus doesn't grant its name. This runs it on a private bus, and needs dbus-daemon, dbus-send, busctl and gdbus:
 ```sh
 cc -O2 -iquote dist/c hosts/c/power.c dist/c/libbuswire.a -pthread -o dist/power
 hosts/c/demo.sh dist/power

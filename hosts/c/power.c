@@ -24,7 +24,7 @@ typedef struct { uint32_t charge_limit; bool saves_power; } Settings;
 typedef struct { int items[MAX_DESCRIPTORS]; uint32_t count; } Descriptors;
 
 static int bus;
-static uint32_t last_serial;
+static uint32_t last_serial, name_request_serial;
 static Settings settings = {.charge_limit = 100};
 
 static buswire_Bytes text(const char *string) { return (buswire_Bytes){(const uint8_t *)string, strlen(string)}; }
@@ -123,7 +123,23 @@ static void join_bus(const char *path) {
   await_line("OK");
   await_line("AGREE_UNIX_FD");
   call_bus("Hello", "", NO_VALUES);
-  call_bus("RequestName", "su", VALUES(VALUE(string, text("org.example.Power")), VALUE(uint32, 0)));
+  enum { DO_NOT_QUEUE = 4 };
+  call_bus("RequestName", "su", VALUES(VALUE(string, text("org.example.Power")), VALUE(uint32, DO_NOT_QUEUE)));
+  name_request_serial = last_serial;
+}
+
+// Any client can send a reply with the right serial, but only the bus has this name.
+static bool answers_name_request(const buswire_Header *header) {
+  return (header->kind == buswire_Kind_method_return || header->kind == buswire_Kind_error)
+    && header->reply_serial.value == name_request_serial
+    && header->sender.is_some && equals(header->sender.value, "org.freedesktop.DBus");
+}
+
+static void require_name(const buswire_Message *answer) {
+  enum { PRIMARY_OWNER = 1 };
+  bool is_granted = answer->header.kind == buswire_Kind_method_return && equals(answer->header.signature, "u")
+    && answer->values.data[0].uint32 == PRIMARY_OWNER;
+  if (!is_granted) errx(1, "the bus didn't grant the name org.example.Power");
 }
 
 // ---- The methods ----
@@ -214,6 +230,7 @@ static void take_message(buswire_Bytes prefix, size_t size, Descriptors *descrip
   buswire_MessageOrRefusal message = buswire_decode((buswire_Bytes){bytes, size}, descriptors->count, MAX_VALUES);
   if (message.kind == buswire_MessageOrRefusal_ok) {
     if (message.ok.header.kind == buswire_Kind_method_call) answer(&message.ok.header, message.ok.values, descriptors);
+    else if (answers_name_request(&message.ok.header)) require_name(&message.ok);
     buswire_drop_Message(&message.ok);
   } else {
     log_refusal(message.failed);
