@@ -258,10 +258,28 @@ static void check_pointers(const buswire_Message *message, buswire_Bytes bytes) 
   }
 }
 
+static bool is_refused_for(buswire_MessageOrRefusal result, buswire_Reason reason) {
+  return result.kind == buswire_MessageOrRefusal_failed && result.failed.reason == reason;
+}
+
+// A daemon treats these two reasons unlike the rest, and no claim says when they're given.
+static void check_reasons(buswire_MessageOrRefusal ours, buswire_Bytes bytes, uint32_t supplied) {
+  buswire_IntOrRefusal size = buswire_message_size(bytes);
+  bool is_whole = size.kind == buswire_IntOrRefusal_ok && (size_t)size.ok == bytes.size;
+  CHECK(is_refused_for(ours, buswire_Reason_unknown_kind) == (is_whole && bytes.data[1] > 4));
+
+  CHECK(!is_refused_for(ours, buswire_Reason_too_many_values));
+  if (ours.kind == buswire_MessageOrRefusal_ok && ours.ok.values.size > 0) {
+    uint32_t too_few = (uint32_t)(random() % ours.ok.values.size);
+    CHECK(is_refused_for(buswire_decode(bytes, supplied, too_few), buswire_Reason_too_many_values));
+  }
+}
+
 // Returns whether this library accepted the bytes, which came with `supplied` descriptors.
 static bool compare(buswire_Bytes bytes, uint32_t supplied) {
   DBusMessage *theirs = demarshal(bytes, supplied);
   buswire_MessageOrRefusal ours = buswire_decode(bytes, supplied, UINT32_MAX);
+  check_reasons(ours, bytes, supplied);
 
   bool is_accepted = ours.kind == buswire_MessageOrRefusal_ok, agree;
   if (is_accepted) {
