@@ -50,11 +50,11 @@ dist/example  # Prints "got 80" and "send 36 bytes".
 
     array(4), dict_entry(3), string("stop"), variant("u", 1), uint32(80)
 
-An array of bytes is always the single node `bytes`. A node takes 32 bytes, and a large message can have hundreds of millions, so give `decode` a limit that suits your interface.
+An array of bytes is always the single node `bytes`. A dictionary may have the same key twice. A node takes 32 bytes, the list may reserve as much again, and a large message can have hundreds of millions of nodes, so give `decode` a limit that suits your interface.
 
 **Descriptors.** If you read ahead and queue descriptors, take a message's `descriptor_count` off the queue even when `decode` refuses it, or the next caller will get them. `decode_header` gives that count. If the header is refused too, you can't know it, and have to close the connection. The demo avoids that by reading one message at a time.
 
-**Memory.** A decoded message's texts and byte arrays point into the bytes that you passed, so keep those unchanged until you've finished with it. Each text is also a C string, even the empty signature of a message that gives none. Free each message, list of bytes or text that you're given with its `buswire_drop_…` function. The library keeps no state, so any thread may call it, if it has `buswire_stet_deepest_stack` bytes of stack free (under 300 KiB).
+**Memory.** A decoded message's texts and byte arrays point into the bytes that you passed, so keep those unchanged until you've finished with it. Each text is also a C string, even the empty signature of a message that gives none. Free each message, list of bytes or text that you're given with its `buswire_drop_…` function. The library keeps no state, so any thread may call it, if it has `buswire_stet_deepest_stack` bytes of stack free (under 300 KiB). With less, such as 128 KiB, a sender can abort the process by a deeply nested message, unless the call is inside `buswire_TRY`.
 
 ## The demo
 hosts/c/power.c is a small power service that joins a real bus, takes descriptors and answers calls. It exits if the bus doesn't grant its name. This runs it on a private bus, and needs dbus-daemon, dbus-send, busctl and gdbus:
@@ -72,7 +72,7 @@ src/standard/ writes out the D-Bus standard's rules, with the choices in NOTES.m
 
 **Decoding**
 - `decode` accepts a message just when it's well formed, the descriptors that it declares or names were supplied, and it's within your limit on values. The header and the values that it returns are those that the bytes stand for.
-- So in both header and body, every array's elements end exactly at its declared length, all padding is zero, every text is followed by a zero byte, at most 64 containers are open at once, and no bytes are left over. Every field that's required for the message's kind is there, and no known field is given twice.
+- So in both header and body, every array's elements end exactly at its declared length, all padding is zero, every text that's sent is followed by a zero byte, at most 64 containers are open at once, and no bytes are left over. Every field that's required for the message's kind is there, and no known field is given twice.
 - The tree has the shape that the signature gives, and what's inside a variant has the variant's own. Each container ends inside its parent, and there are no more values than you allowed. So once you've matched a signature, you can index the tree by it.
 - Every descriptor in the tree is one that the header declared and you supplied. Every `string` is UTF-8 with no zero byte, and every path, name and signature is well formed.
 - An accepted body is exactly the encoding of the values that are returned, unless one of them is a NaN.
