@@ -4,9 +4,9 @@ import ../header { Header, Kind }
 import ../signature { Type }
 import ../value { Value }
 import ../wire { ByteOrder }
+import ./grammar
 import ./layout { Scope, Source }
 import ./spelling
-import ./grammar
 
 pub spec data Contents { header: Header, values: [Value] }
 
