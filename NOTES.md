@@ -1,13 +1,8 @@
 # Notes
 
 ## Open questions
-- **Are spare descriptors an error?** SPEC.md refuses only a descriptor that wasn't supplied. A daemon that reads a stream may already hold the next message's descriptors, so more than the header declares are accepted, but the body can't name them. A daemon that reads exactly one message at a time has to close any spare ones.
-- **What should become of a kind of message that D-Bus may add later?** The standard says to ignore it. It's refused with a reason of its own, `unknown_kind`, so that the daemon can drop the message and keep the connection. Its header can't be decoded, so that's only safe for a daemon that reads one message at a time, and so knows which descriptors to close.
-- **How much memory may one message take?** A legal message of 128 MiB can have a tree of many gigabytes, and SPEC.md gives no budget. So the daemon says in each call how many values it will take. A call with more is refused, and the daemon can answer it with an error.
-- **Should a dictionary with a repeated key be refused?** The standard calls it corrupt, but lets a reader accept it, and SPEC.md is silent. It's decoded and encoded with all its entries, so a daemon mustn't check one and then use another. Refusing it would take a sort or a set for each dictionary.
-- **Does a NaN's payload matter?** A float is given as a `double`, so encoding loses the payload. Decoding keeps it today, though Stet doesn't promise that. Giving floats as 64 bits would keep it both ways, and C would have to convert them.
-- **Should a field that a message's kind doesn't use be dropped?** The standard says to ignore one, such as a signal's reply serial. It's checked and kept, so a daemon has to look at the kind before it takes a message for a reply.
-- **Should nesting be as lax as in libdbus?** That overlooks some arrays, so a bus can pass on a message that's refused here by the standard's limits.
+- **May a method and a signal of one interface have the same name?** They may, as a method and a property may. The ticket's "A signal named a.Two.Stop is refused" was read as being about a message that's routed, and not about a description.
+- **May an object be declared below the reserved path?** It may, since only /org/freedesktop/DBus/Local itself is reserved. Introspection then lists Local as a child, though a call to that path is always refused.
 
 ## Rules that must always hold
 1. No message, however hostile, crashes or hangs the daemon, or gives it more values than it allowed.
@@ -17,16 +12,53 @@
 5. A message that names a descriptor that wasn't supplied is refused.
 6. Bad padding, lengths, text or nesting never reach the daemon, and a well-formed message that's within its limit on values always does.
 7. What the library writes is a well-formed message that reads back as the values it was given.
+8. The daemon is told to run, read or set only what it declared at that path, only with values of exactly the declared types, and never to set a read-only property.
+9. What introspection lists for a path is exactly what can be called, read and set there.
+10. Every answer that's built has the declared types, and reads back as the values given.
 
 ## Other rules
+### Messages
 - The limits are the D-Bus standard's: 128 MiB for a message, 64 MiB for an array, 255 bytes for a name or a signature, and 32 nested arrays and 32 nested structures in one signature.
 - At most 64 containers are open at once. Variants and dictionary entries count, and so does an array that's empty or holds only numbers.
 - A header field that's given twice is refused, and so is a serial or a reply serial of 0.
 - An unknown header field is checked and dropped. All such fields together may have as many values as the daemon allows the body, and may name any descriptor that was supplied, even if the header doesn't declare it. Field 10 is unknown here, though libdbus has a use for it.
 - Unknown flags are kept.
+- More descriptors may be supplied than the header declares, but the body can't name them. A daemon that reads one message at a time has to close the spare ones.
+- A kind of message that D-Bus may add later is refused as `unknown_kind`, so that the daemon can drop it and keep the connection. Its header can't be decoded, so that's only safe for a daemon that reads one message at a time.
+- The daemon says in each call how many values it will take, and that's the only budget for memory. A call with more is refused, and the daemon can answer it with an error.
+- A dictionary with a repeated key is decoded and encoded with all its entries, so a daemon mustn't check one and then use another.
+- A field that a message's kind doesn't use, such as a signal's reply serial, is checked and kept. So a daemon has to look at the kind before it takes a message for a reply.
 - A call that's too long, or whose header is refused, can't be answered.
 - The path /org/freedesktop/DBus/Local and the interface org.freedesktop.DBus.Local are refused, as the standard reserves them.
-- Unlike libdbus, the library refuses a unique name with fewer than two words or an empty one, such as ":1", an unknown kind, and a descriptor index that's out of range. It also counts every array toward the limits on nesting, where libdbus overlooks some.
+- Unlike libdbus, the library refuses a unique name with fewer than two words or an empty one, such as ":1", an unknown kind, and a descriptor index that's out of range. It also counts every array toward the limits on nesting, where libdbus overlooks some, so a bus can pass on a message that's refused here.
 - A decoded float has the bits that were sent, even if it's a NaN. An encoded one keeps its bits too, except that every NaN is written as 7ff8000000000000.
 - An array of bytes has to be given to the encoder as one `bytes` node, as the decoder gives it.
 - A reply has the call's byte order and the flag that says it needs no answer. Only a method call can be replied to, and a reply is built even if the call said that it wants none.
+
+### Descriptions
+- A description is refused, saying why and where, if it has a malformed or reserved path, name or signature, declares a standard interface, or repeats a path, an object's interface, or an interface's method, signal or property.
+- A property is named like a method, and has one complete type. A method, a signal and a property may share a name, and several objects may have the same interface.
+- Every declared object also has the three standard interfaces: org.freedesktop.DBus.Peer (Ping), org.freedesktop.DBus.Introspectable (Introspect) and org.freedesktop.DBus.Properties (Get, Set, GetAll, PropertiesChanged). An undeclared path that's "/" or a declared one's ancestor exists too, with only the first two.
+
+### Routing
+- Only a method call is routed. The first of these errors that applies is its reply, under org.freedesktop.DBus.Error:
+  1. UnknownObject: the path doesn't exist, unless the call names Peer, which works on any path.
+  2. UnknownInterface: the path lacks the call's interface.
+  3. UnknownMethod: that interface lacks the method. A call with no interface needs exactly one of the path's, standard ones included, to have it.
+  4. InvalidArgs: the signature isn't exactly the method's.
+  5. UnknownInterface: Get, Set or GetAll asks about an interface that the object lacks. Only Get and Set may leave that name empty.
+  6. UnknownProperty: that interface lacks the property. An empty name needs exactly one interface to have it.
+  7. PropertyReadOnly: Set's property isn't writable.
+  8. InvalidArgs: Set's variant doesn't hold exactly the property's type.
+- An error carries one sentence, which quotes nothing from the call.
+- Ping gets an empty reply, and GetAll of a standard interface an empty dictionary. GetAll of a declared interface goes to the daemon, even if that has no properties.
+- Introspect gets the standard's XML: the path's standard interfaces, then its own, then each direct child once, in the order declared. An interface lists its methods, its signals and its properties, with one unnamed argument for each complete type.
+
+### Answers
+- The daemon gives properties' values bare. GetAll's dictionary is in the order declared. PropertiesChanged is in the order given, invalidates none, has no destination, and is built even if no property is chosen.
+- An answer is refused for values that don't have the declared types, a position that isn't in the description, or a property that's chosen twice. The rules for replies, descriptors, nesting and size apply to the finished message.
+- An answer's position isn't compared with the call that it's for.
+
+### The demo
+- Its properties are ChargeLimit (u, writable, at most 100), SavesPower (b, writable) and Model (s, read-only, "Example 13"). Configure passes over any other key than the first two, even Model.
+- A Set or Configure that changes values sends one PropertiesChanged, with just those, in the order declared. It's sent before the reply, and even if the caller wants no reply.
