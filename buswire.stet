@@ -4,7 +4,9 @@
 must not panic
 
 import ./src/decoder { Message }
+import ./src/description { Object }
 import ./src/encoder
+import ./src/service { Flaw, Service }
 import ./src/header { Header }
 import ./src/lemmas/decoded
 import ./src/refusal { Refusal }
@@ -118,6 +120,9 @@ export fn encode_reply(call: Header, reply: replies.Reply, values: [Value]) -> L
 
   replies.encode_reply(call, reply, values)
 }
+
+// Checks a description of the daemon's objects, and returns a copy of it that the calls below take.
+export fn new_service(objects: [Object]) -> Service fails Flaw { Service(objects) }
 
 // The header that a reply should have. It's written out again here, so that a slip in the code
 // shows.

@@ -24,6 +24,10 @@ export const no_reply_expected: u8 = 1
 export const no_auto_start: u8 = 2
 export const allow_interactive_authorization: u8 = 4
 
+// With these, a peer could forge the event that tells a program its connection has closed.
+pub const reserved_path = "/org/freedesktop/DBus/Local"
+pub const reserved_interface = "org.freedesktop.DBus.Local"
+
 pub table Kind  | code: u8 {
   method_call   | 1
   method_return | 2
@@ -94,9 +98,8 @@ pub fn Header.check(self) fails Refusal {
   check_name(@destination, :destination, text.is_bus_name)
   check_name(@sender, :sender, text.is_bus_name)
 
-  // With these, a peer could forge the event that tells a program its connection has closed.
-  if @path == "/org/freedesktop/DBus/Local" { fail Reason.reserved_name.in_field(:path) }
-  if @interface == "org.freedesktop.DBus.Local" { fail Reason.reserved_name.in_field(:interface) }
+  if @path == reserved_path { fail Reason.reserved_name.in_field(:path) }
+  if @interface == reserved_interface { fail Reason.reserved_name.in_field(:interface) }
 }
 
 fn Header.missing_field(self) -> Field? {

@@ -1,4 +1,4 @@
-// Why a message can't be read or written.
+// Why a message can't be read or written, or a description can't be served.
 
 import ./header { Field }
 
@@ -33,6 +33,8 @@ pub table Reason     | explanation: Str {
   extra_value        | "there's a value that the signature doesn't call for"
   bad_descendants    | "a container counts more descendants than there's room for"
   not_a_call         | "only a method call can be replied to"
+  standard_interface | "a standard interface is declared, though every object has it"
+  declared_twice     | "a path or a name is declared twice"
 }
 
 // Where the fault is.

@@ -1,0 +1,49 @@
+// Short ways to write a description in a test.
+
+import ./description { Interface, MemberPosition, Method, Object, Property, Signal }
+
+pub fn object(path: [u8], take interfaces: List<Interface> = []) -> Object {
+  Object { path, interfaces }
+}
+
+pub fn interface(
+  name: [u8],
+  take methods: List<Method> = [],
+  take signals: List<Signal> = [],
+  take properties: List<Property> = [],
+) -> Interface {
+  Interface { name, methods, signals, properties }
+}
+
+pub fn method(name: [u8], arguments: [u8] = "", results: [u8] = "") -> Method {
+  Method { name, arguments, results }
+}
+
+pub fn signal(name: [u8], signature: [u8] = "") -> Signal { Signal { name, signature } }
+
+pub fn property(name: [u8], signature: [u8], is_writable: Bool = false) -> Property {
+  Property { name, signature, is_writable }
+}
+
+pub fn position(object_index: Int, interface_index: Int, member: Int) -> MemberPosition {
+  MemberPosition { object: object_index, interface: interface_index, member }
+}
+
+// The demo's.
+pub fn power() -> Object {
+  object("/org/example/Power", [
+    interface(
+      "org.example.Power",
+      [
+        method("GetSettings", "", `a{sv}`),
+        method("Configure", `a{sv}`),
+        method("MeasureFirmware", "h", "x"),
+      ],
+      properties: [
+        property("ChargeLimit", "u", is_writable: true),
+        property("SavesPower", "b", is_writable: true),
+        property("Model", "s"),
+      ],
+    ),
+  ])
+}

@@ -1,0 +1,103 @@
+// Checks a daemon's description of its objects.
+
+must not panic
+
+import ./description { Interface, InterfacePosition, MemberPosition, Object, standard_interfaces }
+import ./header { reserved_interface, reserved_path }
+import ./refusal { Reason }
+import ./repeats { first_repeat }
+import ./signature
+import ./text
+
+// A description that has been checked.
+pub type Service { pub readonly objects: List<Object> }
+
+// Why a description is refused, and where.
+pub data Flaw { reason: Reason, part: Part }
+
+pub type Part =
+  | object(Int)
+  | interface(InterfacePosition)
+  | method(MemberPosition)
+  | signal(MemberPosition)
+  | property(MemberPosition)
+
+// One line for a log.
+export fn Flaw.describe(self) -> Text {
+  place = match @part {
+    :object(object) => "object {object}"
+    :interface(at) => "object {at.object}, interface {at.interface}"
+    :method(at) => "object {at.object}, interface {at.interface}, method {at.member}"
+    :signal(at) => "object {at.object}, interface {at.interface}, signal {at.member}"
+    :property(at) => "object {at.object}, interface {at.interface}, property {at.member}"
+  }
+
+  "{@reason.explanation} ({place})"
+}
+
+pub fn Service.new(objects: [Object]) -> Service fails Flaw {
+  for index, object in objects { check_object(object, index) }
+  if first_repeat(objects.map(object => object.path[..])) is some(index) {
+    fail Flaw { reason: :declared_twice, part: :object(index) }
+  }
+
+  Service { objects }
+}
+
+fn check_object(object: Object, position: Int) fails Flaw {
+  part = Part.object(position)
+  if not text.is_object_path(object.path) { fail Flaw { reason: :bad_object_path, part } }
+  if object.path == reserved_path { fail Flaw { reason: :reserved_name, part } }
+
+  for index, interface in object.interfaces {
+    check_interface(interface, InterfacePosition { object: position, interface: index })
+  }
+
+  if first_repeat(object.interfaces.map(interface => interface.name[..])) is some(index) {
+    at = InterfacePosition { object: position, interface: index }
+    fail Flaw { reason: :declared_twice, part: :interface(at) }
+  }
+}
+
+fn check_interface(interface: Interface, at: InterfacePosition) fails Flaw {
+  part = Part.interface(at)
+  if not text.is_interface_name(interface.name) { fail Flaw { reason: :bad_name, part } }
+  if interface.name == reserved_interface { fail Flaw { reason: :reserved_name, part } }
+  if standard_interfaces.any(standard => standard.name == interface.name) {
+    fail Flaw { reason: :standard_interface, part }
+  }
+
+  check_names(interface.methods.map(method => method.name[..]), i => :method(at.with_member(i)))
+  check_names(interface.signals.map(signal => signal.name[..]), i => :signal(at.with_member(i)))
+  check_names(interface.properties.map(each => each.name[..]), i => :property(at.with_member(i)))
+
+  for index, method in interface.methods {
+    check_signature(method.arguments, :method(at.with_member(index)))
+    check_signature(method.results, :method(at.with_member(index)))
+  }
+
+  for index, signal in interface.signals {
+    check_signature(signal.signature, :signal(at.with_member(index)))
+  }
+
+  for index, property in interface.properties {
+    _ = signature.parse_single(property.signature) catch reason {
+      fail Flaw { reason, part: :property(at.with_member(index)) }
+    }
+  }
+}
+
+// Checks the names of an interface's methods, its signals or its properties.
+fn check_names(names: [[u8]], part_at: fn(Int) -> Part) fails Flaw {
+  if names.find_where(name => not text.is_member_name(name)) is some(index) {
+    fail Flaw { reason: :bad_name, part: part_at(index) }
+  }
+
+  if first_repeat(names) is some(index) {
+    fail Flaw { reason: :declared_twice, part: part_at(index) }
+  }
+}
+
+fn check_signature(letters: [u8], part: Part) fails Flaw {
+  _ = signature.parse(letters) catch reason { fail Flaw { reason, part } }
+}
