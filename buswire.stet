@@ -6,6 +6,7 @@ must not panic
 import ./src/decoder { Message }
 import ./src/description { Object }
 import ./src/encoder
+import ./src/routing { Route }
 import ./src/service { Flaw, Service }
 import ./src/header { Header }
 import ./src/lemmas/decoded
@@ -123,6 +124,14 @@ export fn encode_reply(call: Header, reply: replies.Reply, values: [Value]) -> L
 
 // Checks a description of the daemon's objects, and returns a copy of it that the calls below take.
 export fn new_service(objects: [Object]) -> Service fails Flaw { Service(objects) }
+
+// Gives the whole reply to a method call that `decode` returned, or else the daemon's task.
+// `serial` is the daemon's number for that reply. A task may point into the call's values.
+export fn route(service: Service, call: Message, serial: u32) -> Route fails Refusal {
+  from call
+
+  routing.route(service, call, serial)
+}
 
 // The header that a reply should have. It's written out again here, so that a slip in the code
 // shows.

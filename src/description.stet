@@ -10,6 +10,14 @@ pub data Interface {
   properties: List<Property> = [],
 }
 
+pub fn Interface.method_named(self, name: [u8]) -> Size? {
+  @methods.find_where(method => method.name == name)
+}
+
+pub fn Interface.property_named(self, name: [u8]) -> Size? {
+  @properties.find_where(property => property.name == name)
+}
+
 // `arguments` and `results` are signatures.
 pub data Method { name: List<u8>, arguments: List<u8> = [], results: List<u8> = [] }
 pub data Signal { name: List<u8>, signature: List<u8> = [] }

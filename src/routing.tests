@@ -1,0 +1,174 @@
+import ./decoder { decode }
+import ./description { Object }
+import ./descriptions { interface, method, object, position, power, property }
+import ./header { Kind }
+import ./helpers { variant }
+
+const power_path = "/org/example/Power"
+const power_name = "org.example.Power"
+const peer_name = "org.freedesktop.DBus.Peer"
+const properties_name = "org.freedesktop.DBus.Properties"
+
+fn call(
+  path: [u8],
+  interface_name: [u8]?,
+  member: [u8],
+  signature: [u8] = "",
+  take values: List<Value> = [],
+) -> Message {
+  header = Header {
+    kind: :method_call,
+    serial: 7,
+    path,
+    interface: interface_name,
+    member,
+    sender: ":1.42",
+    signature,
+  }
+
+  Message { header, values }
+}
+
+fn get(interface_name: [u8], name: [u8], path: [u8] = power_path) -> Message {
+  call(path, properties_name, "Get", "ss", [:string(interface_name), :string(name)])
+}
+
+fn get_all(interface_name: [u8], path: [u8] = power_path) -> Message {
+  call(path, properties_name, "GetAll", "s", [:string(interface_name)])
+}
+
+fn set(interface_name: [u8], name: [u8], letters: [u8], value: [Value]) -> Message {
+  var values: List<Value> = [
+    :string(interface_name),
+    :string(name),
+    variant(letters, u32(value.size)),
+  ]
+  values.extend(value)
+  call(power_path, properties_name, "Set", "ssv", values)
+}
+
+fn task(described: Object, message: Message) -> Task? {
+  from message
+
+  if route(Service([described]), message, 2) is :task(found) { found } else { none }
+}
+
+fn reply_bytes(described: Object, message: Message) -> List<u8> {
+  :reply(bytes) = route(Service([described]), message, 2) else panic("it reached the daemon")
+  bytes
+}
+
+fn error(described: Object, message: Message) -> Text? {
+  bytes = reply_bytes(described, message)
+  name = try decode(bytes, 0, 1).header.error_name
+  (try name.strip_prefix("org.freedesktop.DBus.Error.")).utf8_lossy()
+}
+
+fn two_interfaces() -> Object {
+  level = property("Level", "u")
+  object("/a", [
+    interface("a.One", [method("Reset")], properties: [level]),
+    interface("a.Two", [method("Reset"), method("Stop", "u"), method("Ping")], properties: [level]),
+  ])
+}
+
+test "a declared method is run" {
+  message = call(power_path, each(power_name, none), "Configure", `a{sv}`, [:array(0)])
+  expect task(power(), message) == :run(position(0, 0, 1))
+}
+
+test "a method needs its path, its interface and its signature" {
+  expect error(power(), call(each("/nope", "/org/exam"), power_name, "GetSettings"))
+    == "UnknownObject"
+  expect error(power(), call("/org/example", power_name, "GetSettings")) == "UnknownInterface"
+  expect error(power(), call(power_path, power_name, "Nope")) == "UnknownMethod"
+  expect error(power(), call(power_path, power_name, "Configure")) == "InvalidArgs"
+}
+
+test "an error goes to the caller, with one sentence" {
+  bytes = reply_bytes(power(), call("/nope", none, "Ping"))
+  message = decode(bytes, 0, 1)
+  expect message.values == [:string("There's no such object.")]
+  expect message.header == Header {
+    kind: :error,
+    flags: 1,
+    serial: 2,
+    reply_serial: 7,
+    error_name: "org.freedesktop.DBus.Error.UnknownObject",
+    destination: ":1.42",
+    signature: "s",
+  }
+}
+
+test "Peer works on any path, if the call names it" {
+  var ping = call(each("/nope", "/org", power_path), peer_name, "Ping")
+  ping.header.order = :big
+  bytes = reply_bytes(power(), ping)
+  expect decode(bytes, 0, 0).header == Header {
+    order: :big,
+    kind: :method_return,
+    flags: 1,
+    serial: 2,
+    reply_serial: 7,
+    destination: ":1.42",
+  }
+
+  expect error(power(), call("/nope", none, "Ping")) == "UnknownObject"
+  expect error(power(), call("/nope", peer_name, "GetMachineId")) == "UnknownMethod"
+  expect error(power(), call("/nope", peer_name, "Ping", "u", [:uint32(1)])) == "InvalidArgs"
+}
+
+test "Introspect gets the path's XML" {
+  bytes = reply_bytes(power(), call("/org", none, "Introspect"))
+  expect decode(bytes, 0, 1).values is [:string(xml)]
+    and xml.ends_with("</interface>\n  <node name=\"example\"/>\n</node>\n")
+}
+
+test "a call with no interface needs just one to have its method" {
+  two = two_interfaces()
+  expect task(two, call("/a", none, "Stop", "u", [:uint32(1)])) == :run(position(0, 1, 1))
+  expect error(two, call("/a", none, "Stop", "s", [:string("x")])) == "InvalidArgs"
+  expect error(two, call("/a", none, each("Reset", "Ping"))) == "UnknownMethod"
+  expect task(two, call("/a", "a.Two", "Ping")) == :run(position(0, 1, 2))
+}
+
+test "an empty name needs just one interface to have the property" {
+  expect task(power(), get(each("", power_name), "Model")) == :get(position(0, 0, 2))
+  expect error(two_interfaces(), get("", "Level", "/a")) == "UnknownProperty"
+  expect task(two_interfaces(), get("a.Two", "Level", "/a")) == :get(position(0, 1, 0))
+}
+
+test "Get needs the object's interface and its property" {
+  expect error(power(), get("a.b", "Model")) == "UnknownInterface"
+  expect error(power(), get(each(power_name, "", peer_name), "Nope")) == "UnknownProperty"
+  expect error(power(), get(power_name, "Model", "/org")) == "UnknownInterface"
+}
+
+test "GetAll needs an interface, and a standard one has no properties" {
+  expect task(power(), get_all(power_name))
+    == :get_all(InterfacePosition { object: 0, interface: 0 })
+  expect error(power(), get_all(each("", "a.b"))) == "UnknownInterface"
+
+  bytes = reply_bytes(power(), get_all(each(peer_name, properties_name)))
+  message = decode(bytes, 0, 1)
+  expect message.header.signature == `a{sv}` and message.values == [:array(0)]
+}
+
+test "Set gives the daemon a bare value" {
+  expect task(power(), set(each(power_name, ""), "ChargeLimit", "u", [:uint32(80)]))
+    == :set(Assignment { property: position(0, 0, 0), value: [:uint32(80)] })
+}
+
+test "Set needs a writable property, and then exactly its type" {
+  expect error(power(), set(power_name, "Model", "u", [:uint32(1)])) == "PropertyReadOnly"
+  expect error(power(), set(power_name, "Model", "s", [:string("x")])) == "PropertyReadOnly"
+  expect error(power(), set(power_name, "ChargeLimit", "i", [:int32(80)])) == "InvalidArgs"
+  expect error(power(), set(power_name, "ChargeLimit", "v", [variant("u", 1), :uint32(80)]))
+    == "InvalidArgs"
+}
+
+test "only a call is routed" {
+  var message = call("/a", "a.Two", "Stop", "u", [:uint32(1)])
+  message.header.kind = each(Kind.signal, Kind.error, Kind.method_return)
+  expect route(Service([two_interfaces()]), message, 2) fails Refusal { reason: :not_a_call, .. }
+}
