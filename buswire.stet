@@ -3,8 +3,10 @@
 
 must not panic
 
+import ./src/answers { Envelope }
+import ./src/wire { ByteOrder }
 import ./src/decoder { Message }
-import ./src/description { Object }
+import ./src/description { InterfacePosition, MemberPosition, Object }
 import ./src/encoder
 import ./src/routing { Route }
 import ./src/service { Flaw, Service }
@@ -131,6 +133,52 @@ export fn route(service: Service, call: Message, serial: u32) -> Route fails Ref
   from call
 
   routing.route(service, call, serial)
+}
+
+// Builds the reply to a call of this method.
+export fn encode_result(
+  service: Service,
+  call: Header,
+  method: MemberPosition,
+  envelope: Envelope,
+  values: [Value],
+) -> List<u8> fails Refusal {
+  answers.encode_result(service, call, method, envelope, values)
+}
+
+// Builds the reply to Get, from the property's bare value.
+export fn encode_property(
+  service: Service,
+  call: Header,
+  property: MemberPosition,
+  envelope: Envelope,
+  value: [Value],
+) -> List<u8> fails Refusal {
+  answers.encode_property(service, call, property, envelope, value)
+}
+
+// Builds the reply to GetAll, from a bare value for each property, in the order declared.
+export fn encode_properties(
+  service: Service,
+  call: Header,
+  interface: InterfacePosition,
+  envelope: Envelope,
+  values: [Value],
+) -> List<u8> fails Refusal {
+  answers.encode_properties(service, call, interface, envelope, values)
+}
+
+// Builds PropertiesChanged. `chosen` has indexes into the interface's properties, and `values` has
+// a bare value for each of those, in the same order.
+export fn encode_changes(
+  service: Service,
+  order: ByteOrder,
+  interface: InterfacePosition,
+  chosen: [Int],
+  envelope: Envelope,
+  values: [Value],
+) -> List<u8> fails Refusal {
+  answers.encode_changes(service, order, interface, chosen, envelope, values)
 }
 
 // The header that a reply should have. It's written out again here, so that a slip in the code

@@ -35,6 +35,8 @@ pub table Reason     | explanation: Str {
   not_a_call         | "only a method call can be replied to"
   standard_interface | "a standard interface is declared, though every object has it"
   declared_twice     | "a path or a name is declared twice"
+  not_described      | "a position isn't in the description"
+  chosen_twice       | "a property is chosen twice"
 }
 
 // Where the fault is.
@@ -45,6 +47,10 @@ pub type Place =
   | field(Field)
   // At this index in the values that were to be written.
   | value(Size)
+  // In the position that an answer is for.
+  | position
+  // At this index in the properties that were chosen.
+  | choice(Size)
 
 pub data Refusal { reason: Reason, place: Place }
 
@@ -60,12 +66,18 @@ pub fn Reason.at_value(self, index: Size) -> Refusal {
   Refusal { reason: self, place: :value(index) }
 }
 
+pub fn Reason.at_choice(self, index: Size) -> Refusal {
+  Refusal { reason: self, place: :choice(index) }
+}
+
 // One line for a log. It quotes nothing from the message, so a sender can't choose its words.
 export fn Refusal.describe(self) -> Text {
   match @place {
     :offset(offset) => "{@reason.explanation} (at byte {offset})"
     :field(field) => "{@reason.explanation} ({field.name})"
     :value(index) => "{@reason.explanation} (at value {index})"
+    :position => @reason.explanation
+    :choice(index) => "{@reason.explanation} (at choice {index})"
   }
 }
 
