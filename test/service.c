@@ -32,15 +32,18 @@ static void send_with_descriptors(buswire_Bytes bytes, uint32_t count) {
 
 static void receive_bytes(void *into, size_t size) { CHECK(recv(connection, into, size, MSG_WAITALL) == (ssize_t)size); }
 
-// The header's texts last until the next call.
-static buswire_Header receive_header(void) {
+// These bytes, and so a header's texts, last until the next message is received.
+static buswire_U8List receive_message(void) {
   static uint8_t bytes[1024];
   receive_bytes(bytes, buswire_prefix_size);
   buswire_IntOrRefusal size = buswire_message_size((buswire_Bytes){bytes, buswire_prefix_size});
   CHECK(size.kind == buswire_IntOrRefusal_ok && (size_t)size.ok <= sizeof bytes);
   receive_bytes(bytes + buswire_prefix_size, (size_t)size.ok - buswire_prefix_size);
+  return (buswire_U8List){bytes, (size_t)size.ok, 0};
+}
 
-  buswire_Message message = must_decode((buswire_U8List){bytes, (size_t)size.ok, 0});
+static buswire_Header receive_header(void) {
+  buswire_Message message = must_decode(receive_message());
   buswire_Header header = message.header;
   buswire_drop_Message(&message);
   return header;
@@ -197,6 +200,65 @@ static void a_caller_that_waits_is_answered_whatever_its_body(void) {
   CHECK(stop_service() == 0);
 }
 
+#define LIMIT(number) VALUE(string, TEXT("ChargeLimit")), VALUE(variant, {TEXT("u"), 1}), VALUE(uint32, number)
+#define SAVING(is_on) VALUE(string, TEXT("SavesPower")), VALUE(variant, {TEXT("b"), 1}), VALUE(boolean, is_on)
+#define ENTRY(pair) VALUE(dict_entry, 3), pair
+#define NODES(...) (buswire_Value[]){__VA_ARGS__}, COUNT(((buswire_Value[]){__VA_ARGS__}))
+#define POWER VALUE(string, TEXT("org.example.Power"))
+
+static void check_that_it_signals(const buswire_Value *values, size_t count) {
+  buswire_U8List received = receive_message();
+  buswire_Message message = must_decode(received);
+  buswire_Header header = {
+    .kind = buswire_Kind_signal, .flags = buswire_no_reply_expected, .serial = message.header.serial,
+    .path = {true, TEXT("/org/example/Power")}, .interface = {true, TEXT("org.freedesktop.DBus.Properties")},
+    .member = {true, TEXT("PropertiesChanged")}, .signature = TEXT("sa{sv}as")};
+  buswire_U8List expected = must_encode(header, values, count);
+  CHECK(same_bytes(bytes_of(received), bytes_of(expected)));
+  buswire_drop_U8List(&expected);
+  buswire_drop_Message(&message);
+}
+
+static bool gets_an_empty_reply(void) {
+  buswire_Header reply = receive_header();
+  return reply.kind == buswire_Kind_method_return && reply.signature.size == 0;
+}
+
+static bool gets_invalid_args(void) {
+  buswire_Header reply = receive_header();
+  return reply.kind == buswire_Kind_error && same_bytes(reply.error_name.value, TEXT("org.freedesktop.DBus.Error.InvalidArgs"));
+}
+
+// Every message that the service sends is checked, so one signal too many fails the next check.
+static void each_change_sends_one_signal(void) {
+  buswire_Header set = call_of(TEXT("Set"), TEXT("ssv")), configure = call_of(TEXT("Configure"), TEXT("a{sv}"));
+  start_service();
+  send_message(set, NODES(POWER, LIMIT(80)));
+  check_that_it_signals(NODES(POWER, VALUE(array, 4), ENTRY(LIMIT(80)), VALUE(array, 0)));
+  CHECK(gets_an_empty_reply());
+  send_message(set, NODES(POWER, LIMIT(80)));
+  CHECK(gets_an_empty_reply());
+  send_message(set, NODES(POWER, LIMIT(101)));
+  CHECK(gets_invalid_args());
+
+  send_message(configure, NODES(VALUE(array, 8), ENTRY(LIMIT(80)), ENTRY(SAVING(true))));
+  check_that_it_signals(NODES(POWER, VALUE(array, 4), ENTRY(SAVING(true)), VALUE(array, 0)));
+  CHECK(gets_an_empty_reply());
+  send_message(configure, NODES(VALUE(array, 8), ENTRY(SAVING(false)), ENTRY(LIMIT(100))));
+  check_that_it_signals(NODES(POWER, VALUE(array, 8), ENTRY(LIMIT(100)), ENTRY(SAVING(false)), VALUE(array, 0)));
+  CHECK(gets_an_empty_reply());
+  send_message(configure, NODES(VALUE(array, 8), ENTRY(LIMIT(50)), ENTRY(LIMIT(100))));
+  CHECK(gets_an_empty_reply());
+  send_message(configure, NODES(VALUE(array, 8), ENTRY(SAVING(true)), ENTRY(LIMIT(101))));
+  CHECK(gets_invalid_args());
+
+  set.flags = buswire_no_reply_expected;
+  send_message(set, NODES(POWER, SAVING(true)));
+  check_that_it_signals(NODES(POWER, VALUE(array, 4), ENTRY(SAVING(true)), VALUE(array, 0)));
+  CHECK(check_that_it_answers() == 0);
+  CHECK(stop_service() == 0);
+}
+
 // RequestName's results are 1 to 4, and only 1 grants the name. Here 0 stands for an error.
 static int exit_code_after(buswire_Bytes sender, uint32_t result, bool is_about_the_name) {
   buswire_Header answer = method_return(result == 0 ? TEXT("") : TEXT("u"));
@@ -226,5 +288,6 @@ int main(int argc, char **argv) {
   it_outlives_a_message_that_the_bus_made_too_long();
   it_outlives_any_message_that_has_the_size_it_declares();
   a_caller_that_waits_is_answered_whatever_its_body();
+  each_change_sends_one_signal();
   it_fails_just_if_the_bus_itself_withholds_its_name();
 }

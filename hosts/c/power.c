@@ -1,6 +1,6 @@
 // A small power service, org.example.Power, on the bus whose socket is its argument. It keeps the
 // socket and the descriptors, and leaves every message's bytes to the library. A real service would
-// also ask its access policy about each call's sender, at the top of `answer`.
+// also ask its access policy about each call's sender, at the top of `carry_out`.
 #define _GNU_SOURCE
 #include <err.h>
 #include <stdio.h>
@@ -14,11 +14,13 @@
 
 // Linux passes at most 253 descriptors at a time.
 enum { MAX_VALUES = 1024, MAX_DESCRIPTORS = 253 };
+enum { MAX_CHARGE_LIMIT = 100 };
 
 #define VALUE(type, ...) ((buswire_Value){.kind = buswire_Value_##type, .type = __VA_ARGS__})
 #define VALUES(...) \
   ((buswire_ValueSlice){(buswire_Value[]){__VA_ARGS__}, sizeof((buswire_Value[]){__VA_ARGS__}) / sizeof(buswire_Value)})
 #define NO_VALUES ((buswire_ValueSlice){NULL, 0})
+#define NEXT_ENVELOPE (&(buswire_Envelope){.serial = next_serial()})
 
 typedef struct { uint32_t charge_limit; bool saves_power; } Settings;
 typedef struct { int items[MAX_DESCRIPTORS]; uint32_t count; } Descriptors;
@@ -40,6 +42,43 @@ static void log_refusal(buswire_Refusal refusal) {
   buswire_Text why = buswire_Refusal_describe(&refusal);
   warnx("refused: %.*s", (int)why.size, why.data);
   buswire_drop_Text(&why);
+}
+
+// ---- The description ----
+
+#define COUNT(array) (sizeof(array) / sizeof *(array))
+#define LIST(array) {.data = array, .size = COUNT(array)}
+#define TEXT(literal) {.data = (uint8_t *)(literal), .size = sizeof(literal) - 1}
+
+enum { GET_SETTINGS, CONFIGURE, MEASURE_FIRMWARE };
+static buswire_Method methods[] = {
+  [GET_SETTINGS] = {.name = TEXT("GetSettings"), .results = TEXT("a{sv}")},
+  [CONFIGURE] = {.name = TEXT("Configure"), .arguments = TEXT("a{sv}")},
+  [MEASURE_FIRMWARE] = {.name = TEXT("MeasureFirmware"), .arguments = TEXT("h"), .results = TEXT("x")},
+};
+
+enum { CHARGE_LIMIT, SAVES_POWER, MODEL };
+static buswire_Property properties[] = {
+  [CHARGE_LIMIT] = {.name = TEXT("ChargeLimit"), .signature = TEXT("u"), .is_writable = true},
+  [SAVES_POWER] = {.name = TEXT("SavesPower"), .signature = TEXT("b"), .is_writable = true},
+  [MODEL] = {.name = TEXT("Model"), .signature = TEXT("s")},
+};
+
+// There's one object with one interface, so a task's `member` is enough to say what it's about.
+static buswire_Interface interfaces[] = {
+  {.name = TEXT("org.example.Power"), .methods = LIST(methods), .properties = LIST(properties)}};
+static buswire_Object objects[] = {{.path = TEXT("/org/example/Power"), .interfaces = LIST(interfaces)}};
+static const buswire_InterfacePosition power = {.object = 0, .interface = 0};
+
+static buswire_Service service;
+
+static void describe_service(void) {
+  buswire_ServiceOrFlaw checked = buswire_new_service((buswire_ObjectSlice)LIST(objects));
+  if (checked.kind == buswire_ServiceOrFlaw_failed) {
+    buswire_Text why = buswire_Flaw_describe(&checked.failed);
+    errx(1, "%.*s", (int)why.size, why.data);
+  }
+  service = checked.ok;
 }
 
 // ---- The socket ----
@@ -142,21 +181,73 @@ static void require_name(const buswire_Message *answer) {
   if (!is_granted) errx(1, "the bus didn't grant the name org.example.Power");
 }
 
-// ---- The methods ----
+// ---- Replies ----
 
-static void reply(const buswire_Header *call, const char *signature, buswire_ValueSlice values) {
-  buswire_Reply result = {.serial = next_serial(), .signature = text(signature)};
-  if (buswire_expects_reply(call)) send_message(buswire_encode_reply(call, &result, values));
+static void reply(const buswire_Header *call, buswire_U8ListOrRefusal message) {
+  if (buswire_expects_reply(call) || message.kind == buswire_U8ListOrRefusal_failed) send_message(message);
+  else buswire_drop_U8List(&message.ok);
+}
+
+static void reply_result(const buswire_Header *call, int method, buswire_ValueSlice values) {
+  buswire_MemberPosition position = {power.object, power.interface, method};
+  reply(call, buswire_encode_result(&service, call, &position, NEXT_ENVELOPE, values));
 }
 
 static void reply_error(const buswire_Header *call, const char *name, const char *why) {
   buswire_Reply error = {.serial = next_serial(), .error_name = some(name), .signature = text("s")};
-  if (buswire_expects_reply(call)) send_message(buswire_encode_reply(call, &error, VALUES(VALUE(string, text(why)))));
+  reply(call, buswire_encode_reply(call, &error, VALUES(VALUE(string, text(why)))));
 }
+
+static void refuse_setting(const buswire_Header *call) {
+  reply_error(call, "org.freedesktop.DBus.Error.InvalidArgs", "That setting isn't possible.");
+}
+
+// ---- The properties ----
+
+static buswire_Value value_of(int64_t property) {
+  switch (property) {
+    case CHARGE_LIMIT: return VALUE(uint32, settings.charge_limit);
+    case SAVES_POWER: return VALUE(boolean, settings.saves_power);
+    default: return VALUE(string, text("Example 13"));
+  }
+}
+
+// Returns false if the settings aren't possible. The signal goes out before the reply, so that a
+// caller who caches the properties has the new values once its call returns.
+static bool change_settings(Settings wanted) {
+  if (wanted.charge_limit > MAX_CHARGE_LIMIT) return false;
+
+  int64_t changed[2];
+  size_t count = 0;
+  if (wanted.charge_limit != settings.charge_limit) changed[count++] = CHARGE_LIMIT;
+  if (wanted.saves_power != settings.saves_power) changed[count++] = SAVES_POWER;
+  if (count == 0) return true;
+  settings = wanted;
+
+  buswire_Value values[COUNT(changed)];
+  for (size_t i = 0; i < count; i++) values[i] = value_of(changed[i]);
+  send_message(buswire_encode_changes(&service, buswire_ByteOrder_little, &power, (buswire_IntSlice){changed, count},
+                                      NEXT_ENVELOPE, (buswire_ValueSlice){values, count}));
+  return true;
+}
+
+// The library has checked that the property is writable, and that the value has its type.
+static void set_property(const buswire_Header *call, const buswire_Assignment *set) {
+  Settings wanted = settings;
+  switch (set->property.member) {
+    case CHARGE_LIMIT: wanted.charge_limit = set->value.data[0].uint32; break;
+    case SAVES_POWER: wanted.saves_power = set->value.data[0].boolean; break;
+  }
+
+  if (change_settings(wanted)) reply(call, buswire_encode_reply(call, &(buswire_Reply){.serial = next_serial()}, NO_VALUES));
+  else refuse_setting(call);
+}
+
+// ---- The methods ----
 
 // GetSettings() -> a{sv}
 static void get_settings(const buswire_Header *call) {
-  reply(call, "a{sv}", VALUES(
+  reply_result(call, GET_SETTINGS, VALUES(
     VALUE(array, 8),
       VALUE(dict_entry, 3), VALUE(string, text("ChargeLimit")),
         VALUE(variant, {text("u"), 1}), VALUE(uint32, settings.charge_limit),
@@ -172,7 +263,7 @@ static void configure(const buswire_Header *call, buswire_ValueList values) {
     buswire_Bytes name = values.data[entry + 1].string;
     const buswire_Value *value = &values.data[entry + 3];  // This is inside the variant.
     if (equals(name, "ChargeLimit")) {
-      is_valid = value->kind == buswire_Value_uint32 && value->uint32 <= 100;
+      is_valid = value->kind == buswire_Value_uint32 && value->uint32 <= MAX_CHARGE_LIMIT;
       if (is_valid) wanted.charge_limit = value->uint32;
     } else if (equals(name, "SavesPower")) {
       is_valid = value->kind == buswire_Value_boolean;
@@ -180,34 +271,53 @@ static void configure(const buswire_Header *call, buswire_ValueList values) {
     }
   }
 
-  if (is_valid) {
-    settings = wanted;
-    reply(call, "", NO_VALUES);
-  } else {
-    reply_error(call, "org.freedesktop.DBus.Error.InvalidArgs", "That setting isn't possible.");
-  }
+  if (is_valid && change_settings(wanted)) reply_result(call, CONFIGURE, NO_VALUES);
+  else refuse_setting(call);
 }
 
 // MeasureFirmware(h) -> x
 static void measure_firmware(const buswire_Header *call, int file) {
   struct stat status;
-  if (fstat(file, &status) == 0) reply(call, "x", VALUES(VALUE(int64, status.st_size)));
+  if (fstat(file, &status) == 0) reply_result(call, MEASURE_FIRMWARE, VALUES(VALUE(int64, status.st_size)));
   else reply_error(call, "org.freedesktop.DBus.Error.IOError", "That file can't be measured.");
 }
 
-// A decoded call always has a path and a member, but needn't have an interface.
-static bool is_method(const buswire_Header *call, const char *member, const char *signature) {
-  return equals(call->path.value, "/org/example/Power")
-    && (!call->interface.is_some || equals(call->interface.value, "org.example.Power"))
-    && equals(call->member.value, member) && equals(call->signature, signature);
+// ---- Calls ----
+
+// The library has matched the signature, so the tree has that shape, and a descriptor is in range.
+static void run_method(const buswire_Header *call, int64_t method, buswire_ValueList values, const Descriptors *descriptors) {
+  switch (method) {
+    case GET_SETTINGS: get_settings(call); break;
+    case CONFIGURE: configure(call, values); break;
+    case MEASURE_FIRMWARE: measure_firmware(call, descriptors->items[values.data[0].descriptor]); break;
+  }
 }
 
-// Once the signature matches, the tree is known to have that shape, and a descriptor to be in range.
-static void answer(const buswire_Header *call, buswire_ValueList values, const Descriptors *descriptors) {
-  if (is_method(call, "GetSettings", "")) get_settings(call);
-  else if (is_method(call, "Configure", "a{sv}")) configure(call, values);
-  else if (is_method(call, "MeasureFirmware", "h")) measure_firmware(call, descriptors->items[values.data[0].descriptor]);
-  else reply_error(call, "org.freedesktop.DBus.Error.UnknownMethod", "There's no such method.");
+static void carry_out(const buswire_Task *task, const buswire_Message *message, const Descriptors *descriptors) {
+  const buswire_Header *call = &message->header;
+  switch (task->kind) {
+    case buswire_Task_run: run_method(call, task->run.member, message->values, descriptors); break;
+    case buswire_Task_set: set_property(call, &task->set); break;
+    case buswire_Task_get:
+      reply(call, buswire_encode_property(&service, call, &task->get, NEXT_ENVELOPE, VALUES(value_of(task->get.member))));
+      break;
+    case buswire_Task_get_all:
+      reply(call, buswire_encode_properties(&service, call, &task->get_all, NEXT_ENVELOPE,
+                                            VALUES(value_of(CHARGE_LIMIT), value_of(SAVES_POWER), value_of(MODEL))));
+      break;
+  }
+}
+
+static void answer(const buswire_Message *call, const Descriptors *descriptors) {
+  buswire_RouteOrRefusal route = buswire_route(&service, call, next_serial());
+  if (route.kind == buswire_RouteOrRefusal_failed) {
+    log_refusal(route.failed);
+    return;
+  }
+
+  if (route.ok.kind == buswire_Route_task) carry_out(&route.ok.task, call, descriptors);
+  else if (buswire_expects_reply(&call->header)) send_bytes(route.ok.reply.data, route.ok.reply.size);
+  buswire_drop_Route(&route.ok);
 }
 
 // Without an answer, the caller would wait until it timed out.
@@ -229,7 +339,7 @@ static void take_message(buswire_Bytes prefix, size_t size, Descriptors *descrip
 
   buswire_MessageOrRefusal message = buswire_decode((buswire_Bytes){bytes, size}, descriptors->count, MAX_VALUES);
   if (message.kind == buswire_MessageOrRefusal_ok) {
-    if (message.ok.header.kind == buswire_Kind_method_call) answer(&message.ok.header, message.ok.values, descriptors);
+    if (message.ok.header.kind == buswire_Kind_method_call) answer(&message.ok, descriptors);
     else if (answers_name_request(&message.ok.header)) require_name(&message.ok);
     buswire_drop_Message(&message.ok);
   } else {
@@ -274,6 +384,7 @@ static bool serve(void) {
 
 int main(int argc, char **argv) {
   if (argc != 2) errx(2, "usage: power BUS_SOCKET");
+  describe_service();
   join_bus(argv[1]);
   while (serve()) {}
 }
