@@ -66,7 +66,7 @@ pub fn encode_properties(
   var tree = List<Value>()
   add_dictionary(edit tree, interface.properties, values)
   encode_reply(call, envelope.reply(`a{sv}`), tree) catch refusal {
-    fail relocated(refusal, index => bare_index(values, index - 1))
+    fail relocated(refusal, index => bare_index(values, index, 1))
   }
 }
 
@@ -99,7 +99,7 @@ pub fn encode_changes(
   }
 
   encoder.encode(header, tree) catch refusal {
-    fail relocated(refusal, index => bare_index(values, index - 2))
+    fail relocated(refusal, index => bare_index(values, index, 2))
   }
 }
 
@@ -157,10 +157,10 @@ fn relocated(refusal: Refusal, to_bare_index: fn(Size) -> Size) -> Refusal {
   refusal.reason.at_value(to_bare_index(index))
 }
 
-// Turns an index in a dictionary's entries into one in their bare values. The three nodes that
-// start an entry stand for the value that follows them.
-fn bare_index(values: [Value], index: Int) -> Size {
-  var at = 0, added = 3
+// Turns an index in a tree that has a dictionary into one in that dictionary's bare values. The
+// three nodes that start an entry stand for the value that follows them.
+fn bare_index(values: [Value], index: Size, first_entry: Size) -> Size {
+  var at = 0, added = first_entry + 3
   while at < values.size {
     next = at + 1 + values[at].descendants()
     if index < next + added { return max(index - added, at) }

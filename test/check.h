@@ -3,6 +3,7 @@
 #include <stdio.h>
 #include <stdlib.h>
 #include <string.h>
+#include <time.h>
 #include "buswire.h"
 
 #define TEXT(literal) ((buswire_Bytes){(const uint8_t *)(literal), sizeof(literal) - 1})
@@ -14,6 +15,12 @@ static inline void check(bool holds, const char *condition, const char *file, in
   if (holds) return;
   fprintf(stderr, "%s:%d: failed: %s\n", file, line, condition);
   exit(1);
+}
+
+static inline double now(void) {
+  struct timespec time;
+  clock_gettime(CLOCK_MONOTONIC, &time);
+  return (double)time.tv_sec + (double)time.tv_nsec / 1e9;
 }
 
 static inline bool same_bytes(buswire_Bytes a, buswire_Bytes b) {

@@ -9,6 +9,9 @@ compile() { cc -O2 -Wall -Wextra -Werror -iquote dist/c "$@" dist/c/libbuswire.a
 compile test/interface.c -o dist/interface
 dist/interface
 
+compile test/serving.c -o dist/serving
+dist/serving
+
 compile test/libdbus.c -l:libdbus-1.so.3 -o dist/libdbus
 dist/libdbus
 

@@ -1,14 +1,7 @@
 // Tests what only the built library shows: how values cross to C, its stack, and its largest inputs.
 #include <endian.h>
 #include <pthread.h>
-#include <time.h>
 #include "check.h"
-
-static double now(void) {
-  struct timespec time;
-  clock_gettime(CLOCK_MONOTONIC, &time);
-  return (double)time.tv_sec + (double)time.tv_nsec / 1e9;
-}
 
 static bool says(buswire_Refusal refusal, const char *expected) {
   buswire_Text text = buswire_Refusal_describe(&refusal);
