@@ -16,6 +16,7 @@ import ./src/refusal { Refusal }
 import ./src/reply as replies
 import ./src/standard/assembly
 import ./src/standard/framing { Contents }
+import ./src/standard/services
 import ./src/standard/shape
 import ./src/value { Value, are_safe, has_nan }
 
@@ -125,7 +126,13 @@ export fn encode_reply(call: Header, reply: replies.Reply, values: [Value]) -> L
 }
 
 // Checks a description of the daemon's objects, and returns a copy of it that the calls below take.
-export fn new_service(objects: [Object]) -> Service fails Flaw { Service(objects) }
+export fn new_service(objects: [Object]) -> Service fails Flaw {
+  claim succeeds == services.is_valid(objects)
+  claim if succeeds { result.objects == objects }
+  claim terminates
+
+  Service(objects)
+}
 
 // Gives the whole reply to a method call that `decode` returned, or else the daemon's task.
 // `serial` is the daemon's number for that reply. A task may point into the call's values.

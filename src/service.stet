@@ -7,10 +7,12 @@ import ./header { reserved_interface, reserved_path }
 import ./refusal { Reason }
 import ./repeats { first_repeat }
 import ./signature
+import ./standard/services
 import ./text
 
 // A description that has been checked.
 pub type Service { pub readonly objects: List<Object> }
+  claim services.is_valid(@objects)
 
 // Why a description is refused, and where.
 pub data Flaw { reason: Reason, part: Part }
@@ -36,6 +38,9 @@ export fn Flaw.describe(self) -> Text {
 }
 
 pub fn Service.new(objects: [Object]) -> Service fails Flaw {
+  claim succeeds == services.is_valid(objects)
+  claim if succeeds { result.objects == objects }
+
   for index, object in objects { check_object(object, index) }
   if first_repeat(objects.map(object => object.path[..])) is some(index) {
     fail Flaw { reason: :declared_twice, part: :object(index) }
@@ -45,6 +50,8 @@ pub fn Service.new(objects: [Object]) -> Service fails Flaw {
 }
 
 fn check_object(object: Object, position: Int) fails Flaw {
+  claim succeeds == services.is_valid_object(object)
+
   part = Part.object(position)
   if not text.is_object_path(object.path) { fail Flaw { reason: :bad_object_path, part } }
   if object.path == reserved_path { fail Flaw { reason: :reserved_name, part } }
@@ -60,6 +67,8 @@ fn check_object(object: Object, position: Int) fails Flaw {
 }
 
 fn check_interface(interface: Interface, at: InterfacePosition) fails Flaw {
+  claim succeeds == services.is_valid_interface(interface)
+
   part = Part.interface(at)
   if not text.is_interface_name(interface.name) { fail Flaw { reason: :bad_name, part } }
   if interface.name == reserved_interface { fail Flaw { reason: :reserved_name, part } }
