@@ -8,7 +8,8 @@ import ./src/wire { ByteOrder }
 import ./src/decoder { Message }
 import ./src/description { InterfacePosition, MemberPosition, Object }
 import ./src/encoder
-import ./src/routing { Route }
+import ./src/routing { Route, Task }
+import ./src/standard/calls
 import ./src/service { Flaw, Service }
 import ./src/header { Header }
 import ./src/lemmas/decoded
@@ -137,7 +138,16 @@ export fn new_service(objects: [Object]) -> Service fails Flaw {
 // Gives the whole reply to a method call that `decode` returned, or else the daemon's task.
 // `serial` is the daemon's number for that reply. A task may point into the call's values.
 export fn route(service: Service, call: Message, serial: u32) -> Route fails Refusal {
-  from call
+  // The daemon only gets a task that the call asks for.
+  claim if succeeds and result is :task(task) { calls.asks_for(call, task, service.objects, true) }
+
+  // And it always gets one that the call names in full.
+  claim every task: Task {
+    if calls.asks_for(call, task, service.objects, false) { succeeds and result.is_task(task) }
+  }
+
+  claim if call.header.kind is not :method_call { fails }
+  claim terminates
 
   routing.route(service, call, serial)
 }

@@ -1,8 +1,9 @@
 // What a daemon can count on, in terms of the calls that it makes.
 
 import ./buswire {
-  decode, decode_header, encode, encode_reply, expects_reply, message_size, reply_header,
+  decode, decode_header, encode, encode_reply, expects_reply, message_size, reply_header, route,
 }
+import ./src/service { Service }
 import ./src/decoder { Message }
 import ./src/header { Header }
 import ./src/lemmas/decoded
@@ -188,4 +189,49 @@ proof fn entries_can_be_walked(values: [Value], scope: Scope) {
   claim if shape.are_elements(values, dictionary_types(), 1, scope) { are_entries(values) }
 
   if shape.first_size(values) is some(size) { entries_can_be_walked(values[size..], scope) }
+}
+
+// The daemon can index a method's arguments by the signature that it declared.
+pub proof fn a_method_gets_its_declared_types(
+  service: Service,
+  bytes: [u8],
+  supplied: u32,
+  max_values: u32,
+  serial: u32,
+) {
+  claim if decode(bytes, supplied, max_values) returns call
+      and route(service, call, serial) returns :task(:run(at)) {
+    object = service.objects[at.object]
+    method = object.interfaces[at.interface].methods[at.member]
+    call.header.path == object.path
+      and shape.is_body(call.values, method.arguments, call.header.descriptor_count)
+  }
+}
+
+// A stranger can't change a read-only property, or give one a value of another type.
+pub proof fn a_property_is_set_to_its_declared_type(
+  service: Service,
+  bytes: [u8],
+  supplied: u32,
+  max_values: u32,
+  serial: u32,
+) {
+  claim if decode(bytes, supplied, max_values) returns call
+      and route(service, call, serial) returns :task(:set(assignment)) {
+    at = assignment.property
+    object = service.objects[at.object]
+    property = object.interfaces[at.interface].properties[at.member]
+    call.header.path == object.path
+      and property.is_writable
+      and shape.has_type(assignment.value, property.signature, Scope {
+        descriptors: call.header.descriptor_count,
+        room: 63,
+      })
+  }
+
+  prove grammar.types_of("ssv") == [
+    Type { code: :string, end: 1 },
+    Type { code: :string, end: 2 },
+    Type { code: :variant, end: 3 },
+  ]
 }

@@ -2,15 +2,52 @@
 
 must not panic
 
-import ./description { Interface, InterfacePosition, standard_interfaces }
+import ./description { Interface, InterfacePosition, Object, standard_interfaces }
 import ./service { Service }
 
 // One of a path's interfaces. A standard one has no position, since it isn't in the description.
 pub data Offer { interface: read Interface, position: InterfacePosition? }
 
+pub spec fn Offer.is_at(self, path: [u8], objects: [Object]) -> Bool {
+  at = @position else return standard_interfaces.has(@interface)
+  objects.get(at.object) is some(object)
+    and object.path == path
+    and object.interfaces.get(at.interface) == @interface
+}
+
+pub spec fn are_distinct(offers: [Offer]) -> Bool {
+  every j, offer in offers {
+    every i in 0..j { offers[i].interface.name != offer.interface.name }
+  }
+}
+
+// Whether these are the standard interfaces, and then all of this object's.
+pub spec fn are_objects(offers: [Offer], object: Object, position: Int) -> Bool {
+  offers.size == 3 + object.interfaces.size and every i, offer in offers {
+    if i < 3 {
+      offer.interface == standard_interfaces[i] and offer.position is none
+    } else {
+      offer.interface == object.interfaces[i - 3]
+        and offer.position is some(at)
+        and at.object == position
+        and at.interface == i - 3
+    }
+  }
+}
+
 // The path's standard interfaces and then its own, or none if it doesn't exist.
 pub fn offers_at(service: Service, path: [u8]) -> List<Offer>? {
   from service
+  claim if result is some(offers) { are_distinct(offers) }
+  claim if result is some(offers) {
+    every offer in offers { offer.is_at(path, service.objects) }
+  }
+
+  claim every index, object in service.objects {
+    if object.path == path {
+      result is some(offers) and are_objects(offers, object, index)
+    }
+  }
 
   if service.objects.find_where(object => object.path == path) is some(object) {
     var offers = standard_offers(3)
@@ -31,6 +68,10 @@ pub fn offers_at(service: Service, path: [u8]) -> List<Offer>? {
 // The first few of Peer, Introspectable and Properties.
 pub fn standard_offers(count: Size) -> List<Offer> {
   require count <= 3
+  claim result.size == count
+  claim every i, offer in result {
+    offer.interface == standard_interfaces[i] and offer.position is none
+  }
 
   var offers = List<Offer>()
   for interface in standard_interfaces[..count] { offers.push(Offer { interface, position: none }) }

@@ -4,18 +4,24 @@ must not panic
 
 import ./decoder { Message }
 import ./description { Interface, InterfacePosition, MemberPosition, Property, peer }
-import ./header { Header, kind_offset }
+import ./header { kind_offset }
 import ./introspection
 import ./paths { Offer }
 import ./refusal { Reason, Refusal }
 import ./reply { Reply, encode_reply }
 import ./service { Service }
+import ./standard/calls
+import ./standard/services
 import ./value { Value }
 
 pub type Route =
   // The whole reply, which is built even if the call wants none.
   | reply(List<u8>)
   | task(Task)
+
+pub spec fn Route.is_task(self, task: Task) -> Bool {
+  self is :task(given) and identical(given, task)
+}
 
 // What the daemon has to do for a call.
 pub type Task =
@@ -29,7 +35,7 @@ pub type Task =
 pub data Assignment { property: MemberPosition, value: [Value] }
 
 // What a call asks for: a task, or one of the things that the library answers by itself.
-pub type Request = task(Task) | ping | introspect | no_properties
+pub type Request = task(Task) | ping | introspect(List<Offer>) | no_properties
 
 // No sentence quotes the call, so a sender can't choose the service's words.
 pub table CallError | last_word: Str     | sentence: Str {
@@ -43,26 +49,21 @@ pub table CallError | last_word: Str     | sentence: Str {
 }
 
 pub fn route(service: Service, call: Message, serial: u32) -> Route fails Refusal {
-  from call
-
   header = call.header
   if header.kind is not :method_call { fail Reason.not_a_call.at_offset(kind_offset) }
   path = header.path else fail Reason.missing_field.in_field(:path)
   member = header.member else fail Reason.missing_field.in_field(:member)
 
-  offers = paths.offers_at(service, path) else {
-    if header.interface != peer.name { return :reply(error_reply(header, serial, :unknown_object)) }
-    paths.standard_offers(1)
-  }
-
-  request = request_of(offers, member, call) catch error {
-    return :reply(error_reply(header, serial, error))
+  request = request_of(service, path, member, call) catch error {
+    name = concat(["org.freedesktop.DBus.Error.", error.last_word])
+    reply = Reply { serial, error_name: name, signature: "s" }
+    return :reply(encode_reply(header, reply, [:string(error.sentence)]))
   }
 
   match request {
     :task(task) => :task(task)
     :ping => :reply(encode_reply(header, Reply { serial }, []))
-    :introspect => {
+    :introspect(offers) => {
       xml = introspection.xml_of(offers, paths.children_of(service, path))
       :reply(encode_reply(header, Reply { serial, signature: "s" }, [:string(xml)]))
     }
@@ -71,14 +72,39 @@ pub fn route(service: Service, call: Message, serial: u32) -> Route fails Refusa
   }
 }
 
-fn error_reply(call: Header, serial: u32, error: CallError) -> List<u8> fails Refusal {
-  name = concat(["org.freedesktop.DBus.Error.", error.last_word])
-  reply = Reply { serial, error_name: name, signature: "s" }
-  encode_reply(call, reply, [:string(error.sentence)])
-}
+fn request_of(service: Service, path: [u8], member: [u8], call: Message) -> Request
+    fails CallError {
+  proved require call.header.kind is :method_call
+  proved require call.header.path == path and call.header.member == member
+  claim if succeeds and result is :task(task) { calls.asks_for(call, task, service.objects, true) }
+  claim every at: MemberPosition {
+    if calls.asks_for(call, :run(at), service.objects, false) {
+      succeeds and result is :task(:run(found)) and found == at
+    }
+  }
 
-fn request_of(offers: [Offer], member: [u8], call: Message) -> Request fails CallError {
-  from call
+  claim every at: MemberPosition {
+    if calls.asks_for(call, :get(at), service.objects, false) {
+      succeeds and result is :task(:get(found)) and found == at
+    }
+  }
+
+  claim every at: InterfacePosition {
+    if calls.asks_for(call, :get_all(at), service.objects, false) {
+      succeeds and result is :task(:get_all(found)) and found == at
+    }
+  }
+
+  claim every set: Assignment {
+    if calls.asks_for(call, :set(set), service.objects, false) {
+      succeeds and result is :task(:set(found)) and identical(found, set)
+    }
+  }
+
+  offers = paths.offers_at(service, path) else {
+    if call.header.interface != peer.name { fail :unknown_object }
+    paths.standard_offers(1)
+  }
 
   offer = if call.header.interface is some(name) {
     named(offers, name)
@@ -92,12 +118,11 @@ fn request_of(offers: [Offer], member: [u8], call: Message) -> Request fails Cal
   standard_request(offers, member, call.values)
 }
 
-fn standard_request(offers: [Offer], member: [u8], values: [Value]) -> Request fails CallError {
-  from values
-
+fn standard_request(take offers: List<Offer>, member: [u8], values: [Value]) -> Request
+    fails CallError {
   match (member, values) {
     ("Ping", []) => :ping
-    ("Introspect", []) => :introspect
+    ("Introspect", []) => :introspect(offers)
     ("GetAll", [:string(interface)]) => {
       position = named(offers, interface).position else return :no_properties
       :task(:get_all(position))
@@ -134,6 +159,10 @@ fn find_property(offers: [Offer], interface_name: [u8], name: [u8]) -> Found fai
 
 fn named(offers: [Offer], name: [u8]) -> Offer fails CallError {
   from offers
+  claim if succeeds { offers.has(result) and result.interface.name == name }
+  claim every offer in offers {
+    if paths.are_distinct(offers) and offer.interface.name == name { succeeds and result == offer }
+  }
 
   offers.first_where(offer => offer.interface.name == name) else fail :unknown_interface
 }

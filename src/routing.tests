@@ -1,7 +1,6 @@
 import ./decoder { decode }
-import ./description { Object }
 import ./descriptions { interface, method, object, position, power, property }
-import ./header { Kind }
+import ./header { Header, Kind }
 import ./helpers { variant }
 
 const power_path = "/org/example/Power"
@@ -47,46 +46,48 @@ fn set(interface_name: [u8], name: [u8], letters: [u8], value: [Value]) -> Messa
   call(power_path, properties_name, "Set", "ssv", values)
 }
 
-fn task(described: Object, message: Message) -> Task? {
-  from message
-
-  if route(Service([described]), message, 2) is :task(found) { found } else { none }
+fn task(service: Service, message: Message) -> Task? {
+  if route(service, message, 2) is :task(found) { found } else { none }
 }
 
-fn reply_bytes(described: Object, message: Message) -> List<u8> {
-  :reply(bytes) = route(Service([described]), message, 2) else panic("it reached the daemon")
+fn reply_bytes(service: Service, message: Message) -> List<u8> {
+  :reply(bytes) = route(service, message, 2) else panic("it reached the daemon")
   bytes
 }
 
-fn error(described: Object, message: Message) -> Text? {
-  bytes = reply_bytes(described, message)
+fn error(service: Service, message: Message) -> Text? {
+  bytes = reply_bytes(service, message)
   name = try decode(bytes, 0, 1).header.error_name
   (try name.strip_prefix("org.freedesktop.DBus.Error.")).utf8_lossy()
 }
 
-fn two_interfaces() -> Object {
+fn demo() -> Service { Service([power()]) }
+
+fn two_interfaces() -> Service {
   level = property("Level", "u")
-  object("/a", [
+  both = object("/a", [
     interface("a.One", [method("Reset")], properties: [level]),
     interface("a.Two", [method("Reset"), method("Stop", "u"), method("Ping")], properties: [level]),
   ])
+
+  Service([both])
 }
 
 test "a declared method is run" {
   message = call(power_path, each(power_name, none), "Configure", `a{sv}`, [:array(0)])
-  expect task(power(), message) == :run(position(0, 0, 1))
+  expect task(demo(), message) == :run(position(0, 0, 1))
 }
 
 test "a method needs its path, its interface and its signature" {
-  expect error(power(), call(each("/nope", "/org/exam"), power_name, "GetSettings"))
+  expect error(demo(), call(each("/nope", "/org/exam"), power_name, "GetSettings"))
     == "UnknownObject"
-  expect error(power(), call("/org/example", power_name, "GetSettings")) == "UnknownInterface"
-  expect error(power(), call(power_path, power_name, "Nope")) == "UnknownMethod"
-  expect error(power(), call(power_path, power_name, "Configure")) == "InvalidArgs"
+  expect error(demo(), call("/org/example", power_name, "GetSettings")) == "UnknownInterface"
+  expect error(demo(), call(power_path, power_name, "Nope")) == "UnknownMethod"
+  expect error(demo(), call(power_path, power_name, "Configure")) == "InvalidArgs"
 }
 
 test "an error goes to the caller, with one sentence" {
-  bytes = reply_bytes(power(), call("/nope", none, "Ping"))
+  bytes = reply_bytes(demo(), call("/nope", none, "Ping"))
   message = decode(bytes, 0, 1)
   expect message.values == [:string("There's no such object.")]
   expect message.header == Header {
@@ -103,7 +104,7 @@ test "an error goes to the caller, with one sentence" {
 test "Peer works on any path, if the call names it" {
   var ping = call(each("/nope", "/org", power_path), peer_name, "Ping")
   ping.header.order = :big
-  bytes = reply_bytes(power(), ping)
+  bytes = reply_bytes(demo(), ping)
   expect decode(bytes, 0, 0).header == Header {
     order: :big,
     kind: :method_return,
@@ -113,13 +114,13 @@ test "Peer works on any path, if the call names it" {
     destination: ":1.42",
   }
 
-  expect error(power(), call("/nope", none, "Ping")) == "UnknownObject"
-  expect error(power(), call("/nope", peer_name, "GetMachineId")) == "UnknownMethod"
-  expect error(power(), call("/nope", peer_name, "Ping", "u", [:uint32(1)])) == "InvalidArgs"
+  expect error(demo(), call("/nope", none, "Ping")) == "UnknownObject"
+  expect error(demo(), call("/nope", peer_name, "GetMachineId")) == "UnknownMethod"
+  expect error(demo(), call("/nope", peer_name, "Ping", "u", [:uint32(1)])) == "InvalidArgs"
 }
 
 test "Introspect gets the path's XML" {
-  bytes = reply_bytes(power(), call("/org", none, "Introspect"))
+  bytes = reply_bytes(demo(), call("/org", none, "Introspect"))
   expect decode(bytes, 0, 1).values is [:string(xml)]
     and xml.ends_with("</interface>\n  <node name=\"example\"/>\n</node>\n")
 }
@@ -133,42 +134,42 @@ test "a call with no interface needs just one to have its method" {
 }
 
 test "an empty name needs just one interface to have the property" {
-  expect task(power(), get(each("", power_name), "Model")) == :get(position(0, 0, 2))
+  expect task(demo(), get(each("", power_name), "Model")) == :get(position(0, 0, 2))
   expect error(two_interfaces(), get("", "Level", "/a")) == "UnknownProperty"
   expect task(two_interfaces(), get("a.Two", "Level", "/a")) == :get(position(0, 1, 0))
 }
 
 test "Get needs the object's interface and its property" {
-  expect error(power(), get("a.b", "Model")) == "UnknownInterface"
-  expect error(power(), get(each(power_name, "", peer_name), "Nope")) == "UnknownProperty"
-  expect error(power(), get(power_name, "Model", "/org")) == "UnknownInterface"
+  expect error(demo(), get("a.b", "Model")) == "UnknownInterface"
+  expect error(demo(), get(each(power_name, "", peer_name), "Nope")) == "UnknownProperty"
+  expect error(demo(), get(power_name, "Model", "/org")) == "UnknownInterface"
 }
 
 test "GetAll needs an interface, and a standard one has no properties" {
-  expect task(power(), get_all(power_name))
+  expect task(demo(), get_all(power_name))
     == :get_all(InterfacePosition { object: 0, interface: 0 })
-  expect error(power(), get_all(each("", "a.b"))) == "UnknownInterface"
+  expect error(demo(), get_all(each("", "a.b"))) == "UnknownInterface"
 
-  bytes = reply_bytes(power(), get_all(each(peer_name, properties_name)))
+  bytes = reply_bytes(demo(), get_all(each(peer_name, properties_name)))
   message = decode(bytes, 0, 1)
   expect message.header.signature == `a{sv}` and message.values == [:array(0)]
 }
 
 test "Set gives the daemon a bare value" {
-  expect task(power(), set(each(power_name, ""), "ChargeLimit", "u", [:uint32(80)]))
+  expect task(demo(), set(each(power_name, ""), "ChargeLimit", "u", [:uint32(80)]))
     == :set(Assignment { property: position(0, 0, 0), value: [:uint32(80)] })
 }
 
 test "Set needs a writable property, and then exactly its type" {
-  expect error(power(), set(power_name, "Model", "u", [:uint32(1)])) == "PropertyReadOnly"
-  expect error(power(), set(power_name, "Model", "s", [:string("x")])) == "PropertyReadOnly"
-  expect error(power(), set(power_name, "ChargeLimit", "i", [:int32(80)])) == "InvalidArgs"
-  expect error(power(), set(power_name, "ChargeLimit", "v", [variant("u", 1), :uint32(80)]))
+  expect error(demo(), set(power_name, "Model", "u", [:uint32(1)])) == "PropertyReadOnly"
+  expect error(demo(), set(power_name, "Model", "s", [:string("x")])) == "PropertyReadOnly"
+  expect error(demo(), set(power_name, "ChargeLimit", "i", [:int32(80)])) == "InvalidArgs"
+  expect error(demo(), set(power_name, "ChargeLimit", "v", [variant("u", 1), :uint32(80)]))
     == "InvalidArgs"
 }
 
 test "only a call is routed" {
   var message = call("/a", "a.Two", "Stop", "u", [:uint32(1)])
   message.header.kind = each(Kind.signal, Kind.error, Kind.method_return)
-  expect route(Service([two_interfaces()]), message, 2) fails Refusal { reason: :not_a_call, .. }
+  expect route(two_interfaces(), message, 2) fails Refusal { reason: :not_a_call, .. }
 }

@@ -10,6 +10,11 @@ pub spec fn is_body(values: [Value], letters: [u8], descriptors: Int) -> Bool {
   are_fields(values, types, 0, types.size, Scope { descriptors, room: 64 })
 }
 
+// Whether the nodes are exactly one value, and the letters are its one complete type.
+pub spec fn has_type(values: [Value], letters: [u8], scope: Scope) -> Bool {
+  grammar.single_type_of(letters) is some(types) and is_value(values, types, 0, scope)
+}
+
 // Whether the nodes are exactly one value of type `types[index]`, with all that's inside it.
 pub spec fn is_value(values: [Value], types: [Type], index: Int, scope: Scope) -> Bool {
   decreases (values.size, 0)
