@@ -15,6 +15,7 @@ import ./src/header { Header }
 import ./src/lemmas/decoded
 import ./src/refusal { Refusal }
 import ./src/reply as replies
+import ./src/standard/answering
 import ./src/standard/assembly
 import ./src/standard/framing { Contents }
 import ./src/standard/services
@@ -160,6 +161,11 @@ export fn encode_result(
   envelope: Envelope,
   values: [Value],
 ) -> List<u8> fails Refusal {
+  spec expected = answering.result_bytes(service.objects, call, method, envelope, values)
+
+  claim expected == if succeeds { result } else { none }
+  claim terminates
+
   answers.encode_result(service, call, method, envelope, values)
 }
 
@@ -171,6 +177,11 @@ export fn encode_property(
   envelope: Envelope,
   value: [Value],
 ) -> List<u8> fails Refusal {
+  spec expected = answering.property_bytes(service.objects, call, property, envelope, value)
+
+  claim expected == if succeeds { result } else { none }
+  claim terminates
+
   answers.encode_property(service, call, property, envelope, value)
 }
 
@@ -182,6 +193,11 @@ export fn encode_properties(
   envelope: Envelope,
   values: [Value],
 ) -> List<u8> fails Refusal {
+  spec expected = answering.properties_bytes(service.objects, call, interface, envelope, values)
+
+  claim expected == if succeeds { result } else { none }
+  claim terminates
+
   answers.encode_properties(service, call, interface, envelope, values)
 }
 
@@ -195,6 +211,12 @@ export fn encode_changes(
   envelope: Envelope,
   values: [Value],
 ) -> List<u8> fails Refusal {
+  spec expected =
+    answering.changes_bytes(service.objects, order, interface, chosen, envelope, values)
+
+  claim expected == if succeeds { result } else { none }
+  claim terminates
+
   answers.encode_changes(service, order, interface, chosen, envelope, values)
 }
 

@@ -9,6 +9,7 @@ import ./refusal { Reason, Refusal }
 import ./repeats { first_repeat }
 import ./reply { Reply, encode_reply }
 import ./service { Service }
+import ./standard/answering
 import ./value { Value, Variant }
 import ./wire { ByteOrder, max_message_size }
 
@@ -109,6 +110,8 @@ fn interface_at(service: Service, object: Int, interface: Int) -> read Interface
 }
 
 fn chosen_properties(interface: Interface, chosen: [Int]) -> List<Property> fails Refusal {
+  claim answering.choose(interface.properties, chosen) == if succeeds { result } else { none }
+
   var properties = List<Property>()
   for at, index in chosen {
     properties.push(interface.properties.get(index) else fail Reason.not_described.at_choice(at))
@@ -122,10 +125,26 @@ fn chosen_properties(interface: Interface, chosen: [Int]) -> List<Property> fail
 // value's type, by the variant that's put around it.
 fn add_dictionary(edit tree: List<Value>, properties: [Property], values: [Value]) fails Refusal {
   from properties, values
+  spec expected = answering.dictionary(properties, values)
+
+  claim succeeds == (expected is not none)
+  claim if expected is some(added) { identical(tree, old tree + added) }
 
   tree.push(:array(node_count(3 * properties.size + values.size)))
   var at = 0
-  for property in properties {
+  spec start = tree.size
+  spec before = tree
+  for index, property in properties {
+    spec rest = answering.entries(properties[index..], values[at..])
+
+    invariant at <= values.size
+      and tree.size == start + 3 * index + at
+      and identical(tree[..start], before)
+    invariant identical(
+      answering.entries(properties, values),
+      if rest is some(later) { tree[start..] + later } else { none },
+    )
+
     first = values.get(at) else fail Reason.missing_value.at_value(at)
     size = 1 + Int(first.descendants())
     if size > values.size - at { fail Reason.bad_descendants.at_value(at) }
