@@ -2,7 +2,12 @@
 
 import ./buswire {
   decode, decode_header, encode, encode_reply, expects_reply, message_size, reply_header, route,
+  encode_changes, encode_properties, encode_property, encode_result,
 }
+import ./src/answers { Envelope }
+import ./src/description { InterfacePosition, MemberPosition }
+import ./src/lemmas/answers_read_back { pairs_up }
+import ./src/standard/answering
 import ./src/service { Service }
 import ./src/decoder { Message }
 import ./src/header { Header }
@@ -234,4 +239,148 @@ pub proof fn a_property_is_set_to_its_declared_type(
     Type { code: :string, end: 2 },
     Type { code: :variant, end: 3 },
   ]
+}
+
+// Each answer reads back as the values that the daemon gave, with the types that it declared.
+pub proof fn a_result_reads_back(
+  service: Service,
+  call: Header,
+  at: MemberPosition,
+  envelope: Envelope,
+  values: [Value],
+  max_values: u32,
+) {
+  count = envelope.descriptor_count
+
+  require max_values >= values.size
+
+  claim if encode_result(service, call, at, envelope, values) returns bytes {
+    method = service.objects[at.object].interfaces[at.interface].methods[at.member]
+    message = decode(bytes, count, max_values)
+    message.header == answering.return_header(call, envelope, method.results)
+      and identical(message.values, values)
+      and shape.is_body(values, method.results, count)
+  }
+
+  if encode_result(service, call, at, envelope, values) returns bytes {
+    method = service.objects[at.object].interfaces[at.interface].methods[at.member]
+    header = answering.return_header(call, envelope, method.results)
+    messages_read_back.message(header, values, bytes, count, max_values)
+  }
+}
+
+pub proof fn a_property_reads_back(
+  service: Service,
+  call: Header,
+  at: MemberPosition,
+  envelope: Envelope,
+  value: [Value],
+  max_values: u32,
+) {
+  count = envelope.descriptor_count
+
+  require max_values >= 1 + value.size
+
+  claim if encode_property(service, call, at, envelope, value) returns bytes {
+    property = service.objects[at.object].interfaces[at.interface].properties[at.member]
+    message = decode(bytes, count, max_values)
+    message.header == answering.return_header(call, envelope, "v")
+      and message.values is [:variant(variant), ..]
+      and variant.signature == property.signature
+      and identical(message.values[1..], value)
+      and shape.has_type(value, property.signature, Scope { descriptors: count, room: 63 })
+  }
+
+  prove grammar.types_of("v") == [Type { code: :variant, end: 1 }]
+  if encode_property(service, call, at, envelope, value) returns bytes {
+    property = service.objects[at.object].interfaces[at.interface].properties[at.member]
+    if answering.in_variant(property, value) is some(tree) {
+      messages_read_back.message(
+        answering.return_header(call, envelope, "v"),
+        tree,
+        bytes,
+        count,
+        max_values,
+      )
+    }
+  }
+}
+
+pub proof fn all_properties_read_back(
+  service: Service,
+  call: Header,
+  at: InterfacePosition,
+  envelope: Envelope,
+  values: [Value],
+  max_values: u32,
+) {
+  count = envelope.descriptor_count
+
+  require max_values >= 1 + 4 * values.size
+
+  claim if encode_properties(service, call, at, envelope, values) returns bytes {
+    properties = service.objects[at.object].interfaces[at.interface].properties
+    message = decode(bytes, count, max_values)
+    message.header == answering.return_header(call, envelope, `a{sv}`)
+      and message.values is [:array(size), ..]
+      and size == message.values.size - 1
+      and pairs_up(message.values[1..], properties, values, count)
+  }
+
+  if encode_properties(service, call, at, envelope, values) returns bytes {
+    properties = service.objects[at.object].interfaces[at.interface].properties
+    answers_read_back.reply(properties, values, count)
+    if answering.dictionary(properties, values) is some(tree) {
+      messages_read_back.message(
+        answering.return_header(call, envelope, `a{sv}`),
+        tree,
+        bytes,
+        count,
+        max_values,
+      )
+    }
+  }
+}
+
+pub proof fn changes_read_back(
+  service: Service,
+  order: ByteOrder,
+  at: InterfacePosition,
+  chosen: [Int],
+  envelope: Envelope,
+  values: [Value],
+  max_values: u32,
+) {
+  count = envelope.descriptor_count
+
+  require max_values >= 3 + 4 * values.size
+
+  claim if encode_changes(service, order, at, chosen, envelope, values) returns bytes {
+    object = service.objects[at.object]
+    interface = object.interfaces[at.interface]
+    message = decode(bytes, count, max_values)
+    message.header == answering.changes_header(order, object.path, envelope)
+      and message.values is [:string(name), :array(size), .., :array(0)]
+      and name == interface.name
+      and size == message.values.size - 3
+      and answering.choose(interface.properties, chosen) is some(changed)
+      and pairs_up(message.values[2..2 + size], changed, values, count)
+  }
+
+  if encode_changes(service, order, at, chosen, envelope, values) returns bytes {
+    object = service.objects[at.object]
+    interface = object.interfaces[at.interface]
+    if answering.choose(interface.properties, chosen) is some(changed)
+        and answering.dictionary(changed, values) is some(tree) {
+      answers_read_back.changes(interface.name, changed, values, count)
+      header = answering.changes_header(order, object.path, envelope)
+      messages_read_back.message(
+        header,
+        [:string(interface.name)] + tree + [:array(0)],
+        bytes,
+        count,
+        max_values,
+      )
+    }
+  }
 }

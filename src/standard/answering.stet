@@ -116,7 +116,9 @@ pub spec fn dictionary(properties: [Property], values: [Value]) -> [Value]? {
 // An entry for each property, which together use up the values.
 pub spec fn entries(properties: [Property], values: [Value]) -> [Value]? {
   decreases properties.size
-  claim if result is some(all) { all.size == 3 * properties.size + values.size }
+  claim if result is some(all) {
+    all.size == 3 * properties.size + values.size and properties.size <= values.size
+  }
 
   property = properties.first() else return if values.size == 0 { [] } else { none }
   size = try shape.first_size(values)
