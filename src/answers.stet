@@ -133,13 +133,9 @@ fn add_dictionary(edit tree: List<Value>, properties: [Property], values: [Value
   tree.push(:array(node_count(3 * properties.size + values.size)))
   var at = 0
   spec start = tree.size
-  spec before = tree
   for index, property in properties {
     spec rest = answering.entries(properties[index..], values[at..])
 
-    invariant at <= values.size
-      and tree.size == start + 3 * index + at
-      and identical(tree[..start], before)
     invariant identical(
       answering.entries(properties, values),
       if rest is some(later) { tree[start..] + later } else { none },
