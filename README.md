@@ -1,5 +1,5 @@
 # buswire
-Reads and writes D-Bus messages for a daemon that's written in C. The daemon keeps its sockets, descriptors and access policy. The library checks a whole message's padding, lengths, text and nesting, in either byte order, and returns its header and a flat tree of values. It builds replies and other messages from the same kind of tree.
+Reads and writes D-Bus messages for a daemon that's written in C. The daemon keeps its sockets, descriptors and access policy. The library checks a whole message's padding, lengths, text and nesting, in either byte order, and returns its header and a flat tree of values. It builds replies and other messages from the same kind of tree. Given a description of the daemon's objects, it also routes each call, and serves Ping, introspection and properties.
 
 ## Using it
 Save this as example.c:
@@ -54,10 +54,36 @@ An array of bytes is always the single node `bytes`. A dictionary may have the s
 
 **Descriptors.** If you read ahead and queue descriptors, take a message's `descriptor_count` off the queue even when `decode` refuses it, or the next caller will get them. `decode_header` gives that count. If the header is refused too, you can't know it, and have to close the connection. The demo avoids that by reading one message at a time.
 
-**Memory.** A decoded message's texts and byte arrays point into the bytes that you passed, so keep those unchanged until you've finished with it. Each text is also a C string, even the empty signature of a message that gives none. Free each message, list of bytes or text that you're given with its `buswire_drop_…` function. The library keeps no state, so any thread may call it, if it has `buswire_stet_deepest_stack` bytes of stack free (under 300 KiB). With less, such as 128 KiB, a sender can abort the process by a deeply nested message, unless the call is inside `buswire_TRY`.
+**Memory.** A decoded message's texts and byte arrays point into the bytes that you passed, so keep those unchanged until you've finished with it. Each text is also a C string, even the empty signature of a message that gives none. Free each message, list of bytes or text that you're given with its `buswire_drop_…` function. The library keeps no state, and never changes a service, so any thread may call it, if it has `buswire_stet_deepest_stack` bytes of stack free (under 300 KiB). With less, such as 128 KiB, a sender can abort the process by a deeply nested message, unless the call is inside `buswire_TRY`.
+
+## Serving a description
+Describe your objects once, and pass each decoded call to `route`. It either gives the whole reply, or gives you a task by its position in the description. NOTES.md has the rules, and the order of the errors. hosts/c/power.c does all of this:
+```c
+#define NAME(s) {.data = (uint8_t *)(s), .size = sizeof(s) - 1}
+
+buswire_Property level = {.name = NAME("Level"), .signature = NAME("u"), .is_writable = true};
+buswire_Interface fan = {.name = NAME("org.example.Fan"), .properties = {.data = &level, .size = 1}};
+buswire_Object object = {.path = NAME("/fan"), .interfaces = {.data = &fan, .size = 1}};
+buswire_ServiceOrFlaw service = buswire_new_service((buswire_ObjectSlice){&object, 1});
+```
+
+| `buswire_…` | What it does |
+|-|-|
+| `new_service` | Checks a description and copies it, so yours can then be freed. `Flaw_describe` words a refusal for a log |
+| `route` | Routes a method call that `decode` returned, given your serial for any reply. Send that only if `expects_reply` says so |
+| `encode_changes` | Builds PropertiesChanged, for the properties that you choose of one interface |
+
+| A task's kind | What you do, if your access policy allows | Answer with |
+|-|-|-|
+| `run` | Run the method on the call's values | `encode_result` |
+| `get` | Read the property | `encode_property` |
+| `get_all` | Read all the interface's properties, in the order declared | `encode_properties` |
+| `set` | Store the value, which points into the call's values | `encode_reply`, with no values |
+
+Any task can also be answered with an error, by `encode_reply`. You keep the properties' values, and give and get them bare: a `u` is the one node `uint32(80)`, with no variant around it. Several are given one after another, and a refusal's index is among those. A value of type `v` is a variant, whose content can have any type. `route` relies on `decode` to have checked the values against the call's signature, so don't give it a message that you put together yourself. It searches the objects in order, which takes about 2 ms for 200,000 of them.
 
 ## The demo
-hosts/c/power.c is a small power service that joins a real bus, takes descriptors and answers calls. It exits if the bus doesn't grant its name. This runs it on a private bus, and needs dbus-daemon, dbus-send, busctl and gdbus:
+hosts/c/power.c is a small power service that joins a real bus, takes descriptors, answers calls and has three properties. It exits if the bus doesn't grant its name. This runs it on a private bus, and needs dbus-daemon, dbus-send, busctl and gdbus:
 ```sh
 cc -O2 -iquote dist/c hosts/c/power.c dist/c/libbuswire.a -pthread -o dist/power
 hosts/c/demo.sh dist/power
@@ -68,7 +94,7 @@ test/hosts.sh builds and runs that and the C tests, which also need libdbus. It 
 src/standard/ writes out the D-Bus standard's rules, with the choices in NOTES.md. It has its own grammar, alignments and limits, and the only code of the library's that it calls is `Value_descendants`. "Well formed" below means by those rules. The claims are in buswire.stet and proved.stet, and hold for every input.
 
 **Any call**
-- Decoding and encoding end, and never index out of range, overflow or panic. The process does still abort if memory or stack runs out, or if C passes a `kind` or an `order` that isn't one of the header's constants. The latter is checked on every call.
+- Decoding, encoding, checking a description and routing end, and never index out of range, overflow or panic. The process does still abort if memory or stack runs out, or if C passes a `kind` or an `order` that isn't one of the header's constants. The latter is checked on every call.
 
 **Decoding**
 - `decode` accepts a message just when it's well formed, the descriptors that it declares or names were supplied, and it's within your limit on values. The header and the values that it returns are those that the bytes stand for.
@@ -86,11 +112,18 @@ src/standard/ writes out the D-Bus standard's rules, with the choices in NOTES.m
 **Byte order**
 - What can be encoded in one order can be encoded in the other, and both decode to identical values. Whoever wrote a message, and however its header's fields are arranged, a body that encodes some values in either order decodes to just those values.
 
+**Serving a description**
+- `new_service` accepts a description just when it meets the rules in NOTES.md, and keeps it unchanged.
+- `route` only gives a task for something that's declared at the call's path, and that the call names. For a call that `decode` returned, a method's arguments and a property's new value have exactly the declared types, and that property is writable. A message that isn't a method call is refused.
+- Every declared method can be run, every declared property and interface read, and every writable property set: a call that names it in full, with the declared types, always gets that task.
+- `encode_result`, `encode_property`, `encode_properties` and `encode_changes` succeed just when the position is in the description, no property is chosen twice, the values have the declared types, and the finished message meets the rules of `encode_reply` or `encode`. It decodes to the values that you gave, with their declared types, and with each property's name beside its value in a dictionary. A reply goes to the call's sender, and the signal comes from the object's path.
+
 The proofs are of the Stet source, and count all NaNs as one value.
 
 ## What's only tested
 - That src/standard/ says what D-Bus means. libdbus gives the same verdict, fields and values for two million messages, most of them damaged, except where NOTES.md says that the two differ on purpose. Half of them come from a separate writer (test/random_message.h), with random types, descriptors, unknown fields, fields in any order and nesting around each limit. Random trees are also compared with a plain model (tests/model.tests), and one call that GLib wrote is decoded in both orders.
+- The replies that `route` builds: which error a call gets, and the answers to Ping, Introspect and GetAll of a standard interface. So is which interface is chosen for a call that names none. On random services, the XML is read back and compared with the description, and random calls are compared with a model that knows only that XML (tests/serving.tests). That's what checks that introspection lists exactly what can be called, read and set. busctl and gdbus read the demo's.
 - Which reason and place a refusal gives, and its words.
 - What only C can see: that each text is a C string inside the bytes that you passed, that `decode` keeps a NaN's bits and `encode` doesn't, and that the deepest message fits in `buswire_stet_deepest_stack` bytes of stack.
-- The largest message and arrays, through the built library, and that the work stops where your limit on values is reached.
-- The demo service, which also has to keep answering, and close every descriptor, through 20,000 random, damaged or overlong messages, and to send one error to a waiting caller whose body is refused.
+- The largest message and arrays, through the built library, and that the work stops where your limit on values is reached. So are descriptions of 200,000 objects or properties, and threads that share a service.
+- The demo service, which also has to keep answering, and close every descriptor, through 20,000 random, damaged or overlong messages, and to send one error to a waiting caller whose body is refused. Each change to its properties has to send one signal, with just those.

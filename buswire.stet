@@ -1,5 +1,5 @@
-// Reads and writes D-Bus messages for a daemon that's written in C. These are the calls that it
-// makes, and what each one promises.
+// Reads, writes and routes D-Bus messages for a daemon that's written in C. These are the calls
+// that it makes, and what each one promises.
 
 must not panic
 
