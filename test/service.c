@@ -226,7 +226,8 @@ static bool gets_an_empty_reply(void) {
 
 static bool gets_invalid_args(void) {
   buswire_Header reply = receive_header();
-  return reply.kind == buswire_Kind_error && same_bytes(reply.error_name.value, TEXT("org.freedesktop.DBus.Error.InvalidArgs"));
+  return reply.kind == buswire_Kind_error
+    && same_bytes(reply.error_name.value, TEXT("org.freedesktop.DBus.Error.InvalidArgs"));
 }
 
 // Every message that the service sends is checked, so one signal too many fails the next check.

@@ -78,7 +78,9 @@ enum { MANY = 200000 };
 static buswire_U8List *numbered_names(const char *start) {
   static char letters[MANY][16];
   static buswire_U8List names[MANY];
-  for (int i = 0; i < MANY; i++) names[i] = (buswire_U8List){(uint8_t *)letters[i], sprintf(letters[i], "%s%d", start, i), 0};
+  for (int i = 0; i < MANY; i++) {
+    names[i] = (buswire_U8List){(uint8_t *)letters[i], sprintf(letters[i], "%s%d", start, i), 0};
+  }
   return names;
 }
 
@@ -148,7 +150,8 @@ static void the_limits_on_size_are_for_the_finished_message(void) {
   // The entry's name, its signature and the value's length take 16 bytes of the dictionary.
   values[0] = VALUE(array, COUNT - 1);
   value.size = COUNT;
-  CHECK(is_refused(buswire_encode_properties(&service, &call, &first_interface, &envelope, value), buswire_Reason_array_too_long));
+  CHECK(is_refused(buswire_encode_properties(&service, &call, &first_interface, &envelope, value),
+                   buswire_Reason_array_too_long));
   values[0] = VALUE(array, COUNT - 2);
   value.size = COUNT - 1;
   CHECK(size_of(buswire_encode_properties(&service, &call, &first_interface, &envelope, value)) > buswire_max_array_size);

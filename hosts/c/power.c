@@ -285,7 +285,8 @@ static void measure_firmware(const buswire_Header *call, int file) {
 // ---- Calls ----
 
 // The library has matched the signature, so the tree has that shape, and a descriptor is in range.
-static void run_method(const buswire_Header *call, int64_t method, buswire_ValueList values, const Descriptors *descriptors) {
+static void run_method(const buswire_Header *call, int64_t method, buswire_ValueList values,
+                       const Descriptors *descriptors) {
   switch (method) {
     case GET_SETTINGS: get_settings(call); break;
     case CONFIGURE: configure(call, values); break;
