@@ -1,8 +1,7 @@
 # Notes
 
 ## Open questions
-- **May a method and a signal of one interface have the same name?** They may, as a method and a property may. The ticket's "A signal named a.Two.Stop is refused" was read as being about a message that's routed, and not about a description.
-- **May an object be declared below the reserved path?** It may, since only /org/freedesktop/DBus/Local itself is reserved. Introspection then lists Local as a child, though a call to that path is always refused.
+- **Is it right to refuse a help text that an XML comment can't hold?** The ticket calls help free text that's shown word for word, but a comment has no escapes. `--> <method name="Wipe"/> <!--` would list a method that can't be called. With `use --force` or a control character, a conforming parser such as expat refuses the whole XML, and lists nothing. Both break rule 9, so just those texts are refused. The other ways are to alter them, which breaks rule 11, or to show help in an annotation, which can be escaped.
 
 ## Rules that must always hold
 1. No message, however hostile, crashes or hangs the daemon, or gives it more values than it allowed.
@@ -15,6 +14,9 @@
 8. The daemon is told to run, read or set only what it declared at that path, only with values of exactly the declared types, and never to set a read-only property.
 9. What introspection lists for a path is exactly what can be called, read and set there.
 10. Every answer that's built has the declared types, and reads back as the values given.
+11. Each help text appears once in its object's XML, as the daemon wrote it, just before what it's about.
+12. A description with no help needn't mention it, and its XML has no comment.
+13. Help changes no task, and no reply or signal other than Introspect's reply.
 
 ## Other rules
 ### Messages
@@ -37,6 +39,9 @@
 
 ### Descriptions
 - A description is refused, saying why and where, if it has a malformed or reserved path, name or signature, declares a standard interface, or repeats a path, an object's interface, or an interface's method, signal or property.
+- In a description, every path below /org/freedesktop/DBus/Local is reserved too, since the bus disconnects a client that walks the tree down to it. A message may still have such a path.
+- Each interface, method, signal and property may have a help text, and an empty one means none. It may have several lines. A description is refused, saying why and where, if a help text is longer than 1,024 bytes, isn't UTF-8 or has a zero byte.
+- It's also refused if an XML comment can't hold a help text: one with two hyphens in a row, U+FFFE, U+FFFF, or a character below U+0020 other than a tab, a line feed or a carriage return.
 - A property is named like a method, and has one complete type. A method, a signal and a property may share a name, and several objects may have the same interface.
 - Every declared object also has the three standard interfaces: org.freedesktop.DBus.Peer (Ping), org.freedesktop.DBus.Introspectable (Introspect) and org.freedesktop.DBus.Properties (Get, Set, GetAll, PropertiesChanged). An undeclared path that's "/" or a declared one's ancestor exists too, with only the first two.
 
@@ -53,6 +58,8 @@
 - An error carries one sentence, which quotes nothing from the call.
 - Ping gets an empty reply, and GetAll of a standard interface an empty dictionary. GetAll of a declared interface goes to the daemon, even if that has no properties.
 - Introspect gets the standard's XML: the path's standard interfaces, then its own, then each direct child once, in the order declared. An interface lists its methods, its signals and its properties, with one unnamed argument for each complete type.
+- A help text is an XML comment that starts its own line just before its element, with that element's indentation: `<!-- `, the text, ` -->` and a line break. The text isn't trimmed, wrapped, indented or escaped. The standard interfaces have no help.
+- Help counts toward the 128 MiB of Introspect's reply. If a path's XML doesn't fit, `route` refuses that call as too long.
 
 ### Answers
 - The daemon gives properties' values bare. GetAll's dictionary is in the order declared. PropertiesChanged is in the order given, invalidates none, has no destination, and is built even if no property is chosen.
@@ -61,4 +68,5 @@
 
 ### The demo
 - Its properties are ChargeLimit (u, writable, at most 100), SavesPower (b, writable) and Model (s, read-only, "Example 13"). Configure passes over any other key than the first two, even Model.
+- It gives help for ChargeLimit and Configure, and for nothing else.
 - A Set or Configure that changes values sends one PropertiesChanged, with just those, in the order declared. It's sent before the reply, and even if the caller wants no reply.
