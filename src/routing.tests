@@ -1,5 +1,6 @@
 import ./decoder { decode }
 import ./descriptions { interface, method, object, position, power, property }
+import ./encoder { encode }
 import ./header { Header, Kind }
 import ./helpers { variant }
 
@@ -84,6 +85,15 @@ test "a method needs its path, its interface and its signature" {
   expect error(demo(), call("/org/example", power_name, "GetSettings")) == "UnknownInterface"
   expect error(demo(), call(power_path, power_name, "Nope")) == "UnknownMethod"
   expect error(demo(), call(power_path, power_name, "Configure")) == "InvalidArgs"
+}
+
+test "a call below the reserved path decodes, and finds no object" {
+  path = "/org/freedesktop/DBus/Local/x"
+  bytes = encode(call(path, "a.Fan", "Level").header, [])
+  message = decode(bytes, 0, 0)
+  expect message.header.path == path
+  expect error(Service([object("/org/freedesktop/DBus/Locale"), power()]), message)
+    == "UnknownObject"
 }
 
 test "an error goes to the caller, with one sentence" {

@@ -54,7 +54,7 @@ fn check_object(object: Object, position: Int) fails Flaw {
 
   part = Part.object(position)
   if not text.is_object_path(object.path) { fail Flaw { reason: :bad_object_path, part } }
-  if object.path == reserved_path { fail Flaw { reason: :reserved_name, part } }
+  if is_reserved(object.path) { fail Flaw { reason: :reserved_name, part } }
 
   for index, interface in object.interfaces {
     check_interface(interface, InterfacePosition { object: position, interface: index })
@@ -64,6 +64,12 @@ fn check_object(object: Object, position: Int) fails Flaw {
     at = InterfacePosition { object: position, interface: index }
     fail Flaw { reason: :declared_twice, part: :interface(at) }
   }
+}
+
+// A client that walks the tree toward a path below the reserved one would call that on its way, and
+// the bus would disconnect it.
+fn is_reserved(path: [u8]) -> Bool {
+  path.strip_prefix(reserved_path) is some(rest) and (rest.is_empty() or rest[0] == '/')
 }
 
 fn check_interface(interface: Interface, at: InterfacePosition) fails Flaw {

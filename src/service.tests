@@ -21,6 +21,12 @@ test "a path is well formed, not reserved and declared once" {
     == Flaw { reason: :declared_twice, part: :object(2) }
 }
 
+test "a path below the reserved one is reserved, and one beside or above it isn't" {
+  expect flaw_in([power(), object("/org/freedesktop/DBus/Local" + each("/x", "/x/y"))])
+    == Flaw { reason: :reserved_name, part: :object(1) }
+  expect flaw_in([object("/org/freedesktop/DBus" + each("/Locale", "/Locale/x", ""))]) is none
+}
+
 test "an interface's name is well formed, not reserved and declared once for its object" {
   expect flaw_with(interface(each("a", "", "a.b-c", "a.1")))
     == Flaw { reason: :bad_name, part: last_interface }

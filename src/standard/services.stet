@@ -13,6 +13,7 @@ pub spec fn is_valid(objects: [Object]) -> Bool {
 pub spec fn is_valid_object(object: Object) -> Bool {
   spelling.is_object_path(object.path)
     and object.path != "/org/freedesktop/DBus/Local"
+    and not object.path.starts_with("/org/freedesktop/DBus/Local/")
     and every j, interface in object.interfaces {
       is_valid_interface(interface)
         and every i in 0..j { object.interfaces[i].name != interface.name }
