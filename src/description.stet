@@ -1,5 +1,6 @@
 // What a daemon says that it serves, and how the parts of that are named by position. As in a
-// Value, texts are bytes, so that bad UTF-8 from C gets a refusal.
+// Value, texts are bytes, so that bad UTF-8 from C gets a refusal. A `help` is for whoever reads
+// the introspection XML, and an empty one means none.
 
 pub data Object { path: List<u8>, interfaces: List<Interface> = [] }
 
@@ -8,6 +9,7 @@ pub data Interface {
   methods: List<Method> = [],
   signals: List<Signal> = [],
   properties: List<Property> = [],
+  help: List<u8> = [],
 }
 
 pub fn Interface.method_named(self, name: [u8]) -> Size? {
@@ -19,11 +21,22 @@ pub fn Interface.property_named(self, name: [u8]) -> Size? {
 }
 
 // `arguments` and `results` are signatures.
-pub data Method { name: List<u8>, arguments: List<u8> = [], results: List<u8> = [] }
-pub data Signal { name: List<u8>, signature: List<u8> = [] }
+pub data Method {
+  name: List<u8>,
+  arguments: List<u8> = [],
+  results: List<u8> = [],
+  help: List<u8> = [],
+}
+
+pub data Signal { name: List<u8>, signature: List<u8> = [], help: List<u8> = [] }
 
 // The signature is one complete type.
-pub data Property { name: List<u8>, signature: List<u8>, is_writable: Bool = false }
+pub data Property {
+  name: List<u8>,
+  signature: List<u8>,
+  is_writable: Bool = false,
+  help: List<u8> = [],
+}
 
 // Indexes into a description, from 0. They aren't Sizes, so that a negative one from C gets a
 // refusal, and doesn't stop the process.

@@ -11,18 +11,26 @@ pub fn interface(
   take methods: List<Method> = [],
   take signals: List<Signal> = [],
   take properties: List<Property> = [],
+  help: [u8] = "",
 ) -> Interface {
-  Interface { name, methods, signals, properties }
+  Interface { name, methods, signals, properties, help }
 }
 
-pub fn method(name: [u8], arguments: [u8] = "", results: [u8] = "") -> Method {
-  Method { name, arguments, results }
+pub fn method(name: [u8], arguments: [u8] = "", results: [u8] = "", help: [u8] = "") -> Method {
+  Method { name, arguments, results, help }
 }
 
-pub fn signal(name: [u8], signature: [u8] = "") -> Signal { Signal { name, signature } }
+pub fn signal(name: [u8], signature: [u8] = "", help: [u8] = "") -> Signal {
+  Signal { name, signature, help }
+}
 
-pub fn property(name: [u8], signature: [u8], is_writable: Bool = false) -> Property {
-  Property { name, signature, is_writable }
+pub fn property(
+  name: [u8],
+  signature: [u8],
+  is_writable: Bool = false,
+  help: [u8] = "",
+) -> Property {
+  Property { name, signature, is_writable, help }
 }
 
 pub fn position(object_index: Int, interface_index: Int, member: Int) -> MemberPosition {

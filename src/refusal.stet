@@ -37,6 +37,8 @@ pub table Reason     | explanation: Str {
   declared_twice     | "a path or a name is declared twice"
   not_described      | "a position isn't in the description"
   chosen_twice       | "a property is chosen twice"
+  help_too_long      | "a help text is longer than 1,024 bytes"
+  bad_help           | "a help text has a zero byte, or isn't UTF-8"
 }
 
 // Where the fault is.

@@ -10,6 +10,8 @@ import ./signature
 import ./standard/services
 import ./text
 
+const max_help_size = 1024
+
 // A description that has been checked.
 pub type Service { pub readonly objects: List<Object> }
   claim services.is_valid(@objects)
@@ -82,6 +84,7 @@ fn check_interface(interface: Interface, at: InterfacePosition) fails Flaw {
     fail Flaw { reason: :standard_interface, part }
   }
 
+  check_help(interface.help, part)
   check_names(interface.methods.map(method => method.name[..]), i => :method(at.with_member(i)))
   check_names(interface.signals.map(signal => signal.name[..]), i => :signal(at.with_member(i)))
   check_names(interface.properties.map(each => each.name[..]), i => :property(at.with_member(i)))
@@ -89,16 +92,20 @@ fn check_interface(interface: Interface, at: InterfacePosition) fails Flaw {
   for index, method in interface.methods {
     check_signature(method.arguments, :method(at.with_member(index)))
     check_signature(method.results, :method(at.with_member(index)))
+    check_help(method.help, :method(at.with_member(index)))
   }
 
   for index, signal in interface.signals {
     check_signature(signal.signature, :signal(at.with_member(index)))
+    check_help(signal.help, :signal(at.with_member(index)))
   }
 
   for index, property in interface.properties {
     _ = signature.parse_single(property.signature) catch reason {
       fail Flaw { reason, part: :property(at.with_member(index)) }
     }
+
+    check_help(property.help, :property(at.with_member(index)))
   }
 }
 
@@ -115,4 +122,11 @@ fn check_names(names: [[u8]], part_at: fn(Int) -> Part) fails Flaw {
 
 fn check_signature(letters: [u8], part: Part) fails Flaw {
   _ = signature.parse(letters) catch reason { fail Flaw { reason, part } }
+}
+
+fn check_help(help: [u8], part: Part) fails Flaw {
+  claim succeeds == services.is_valid_help(help)
+
+  if help.size > max_help_size { fail Flaw { reason: :help_too_long, part } }
+  if not text.is_string(help) { fail Flaw { reason: :bad_help, part } }
 }

@@ -1,4 +1,5 @@
 import ./descriptions { interface, method, object, position, power, property, signal }
+import ./helpers { hex }
 
 fn flaw_in(objects: [Object]) -> Flaw? {
   _ = Service(objects) catch flaw { return flaw }
@@ -88,6 +89,35 @@ test "different kinds of member may share a name, and objects an interface" {
   both = interface("a.b", [method("Level")], [signal("Level")], [property("Level", "u")])
   expect flaw_in([object("/a", [both]), object("/b", [both]), object("/")]) is none
   expect flaw_in([]) is none
+}
+
+// The help is that of an interface, or of the second of its methods, signals or properties.
+fn expect_verdict(help: [u8], reason: Reason?) {
+  at = position(1, 2, 1)
+  properties = [property("P", "u"), property("Q", "u", help: help)]
+  for (last, part) in [
+    (interface("a.b", help: help), last_interface),
+    (interface("a.b", [method("M"), method("N", help: help)]), Part.method(at)),
+    (interface("a.b", signals: [signal("S"), signal("T", help: help)]), Part.signal(at)),
+    (interface("a.b", properties: properties), Part.property(at)),
+  ] {
+    expect flaw_with(last) == reason.map(why => Flaw { reason: why, part })
+  }
+}
+
+test "a help text has up to 1,024 bytes" {
+  expect_verdict(each("", " ", "Two\nlines.", "é".repeat(512)), none)
+  expect_verdict("é".repeat(512) + "a", :help_too_long)
+}
+
+test "a help text is UTF-8, with no zero byte" {
+  expect_verdict(hex(each("ff", "61 00", "c3", "ed a0 80")), :bad_help)
+}
+
+test "a flaw in a help text names what that's about" {
+  signals = [signal("S"), signal("T", help: hex("ff"))]
+  expect flaw_in([object("/a", [interface("a.b", signals: signals)])])?.describe()
+    == "a help text has a zero byte, or isn't UTF-8 (object 0, interface 0, signal 1)"
 }
 
 test "a flaw says why and where" {

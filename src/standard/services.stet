@@ -24,6 +24,7 @@ pub spec fn is_valid_interface(interface: Interface) -> Bool {
   spelling.is_interface_name(interface.name)
     and interface.name != "org.freedesktop.DBus.Local"
     and not is_standard(interface.name)
+    and is_valid_help(interface.help)
     and has_valid_methods(interface)
     and has_valid_signals(interface)
     and has_valid_properties(interface)
@@ -40,6 +41,7 @@ pub spec fn has_valid_methods(interface: Interface) -> Bool {
     spelling.is_member_name(method.name)
       and grammar.types_of(method.arguments) is not none
       and grammar.types_of(method.results) is not none
+      and is_valid_help(method.help)
       and every i in 0..j { interface.methods[i].name != method.name }
   }
 }
@@ -48,6 +50,7 @@ pub spec fn has_valid_signals(interface: Interface) -> Bool {
   every j, signal in interface.signals {
     spelling.is_member_name(signal.name)
       and grammar.types_of(signal.signature) is not none
+      and is_valid_help(signal.help)
       and every i in 0..j { interface.signals[i].name != signal.name }
   }
 }
@@ -56,6 +59,9 @@ pub spec fn has_valid_properties(interface: Interface) -> Bool {
   every j, property in interface.properties {
     spelling.is_member_name(property.name)
       and grammar.single_type_of(property.signature) is not none
+      and is_valid_help(property.help)
       and every i in 0..j { interface.properties[i].name != property.name }
   }
 }
+
+pub spec fn is_valid_help(help: [u8]) -> Bool { help.size <= 1024 and spelling.is_string(help) }
