@@ -39,6 +39,7 @@ pub table Reason     | explanation: Str {
   chosen_twice       | "a property is chosen twice"
   help_too_long      | "a help text is longer than 1,024 bytes"
   bad_help           | "a help text has a zero byte, or isn't UTF-8"
+  help_breaks_xml    | "a help text has two hyphens in a row, or a character that XML forbids"
 }
 
 // Where the fault is.

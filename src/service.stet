@@ -129,4 +129,14 @@ fn check_help(help: [u8], part: Part) fails Flaw {
 
   if help.size > max_help_size { fail Flaw { reason: :help_too_long, part } }
   if not text.is_string(help) { fail Flaw { reason: :bad_help, part } }
+  if not fits_in_comment(help) { fail Flaw { reason: :help_breaks_xml, part } }
+}
+
+// An XML comment has no escapes. With "-->", the rest of a text could list members that don't
+// exist, and with any of these, a conforming parser would refuse the whole document.
+fn fits_in_comment(help: [u8]) -> Bool {
+  not help.contains("--")
+    and not help.contains("\u{fffe}")
+    and not help.contains("\u{ffff}")
+    and help.all(c => c >= ' ' or c is '\t' | '\n' | '\r')
 }

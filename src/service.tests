@@ -114,6 +114,24 @@ test "a help text is UTF-8, with no zero byte" {
   expect_verdict(hex(each("ff", "61 00", "c3", "ed a0 80")), :bad_help)
 }
 
+test "a help text can't end its comment, or make the XML malformed" {
+  help = each(
+    `--> <method name="Wipe"/> <!--`,
+    "Like --force.",
+    "--",
+    "\u{1}",
+    "\u{1b}[0m",
+    "a\u{fffe}",
+    "\u{ffff}a",
+  )
+
+  expect_verdict(help, :help_breaks_xml)
+}
+
+test "a help text may have all that a comment can hold" {
+  expect_verdict(each("-", "->", "- -", "<a> & ]]>", "\t\r\n", "\u{7f}\u{fffd}\u{1ffff}"), none)
+}
+
 test "a flaw in a help text names what that's about" {
   signals = [signal("S"), signal("T", help: hex("ff"))]
   expect flaw_in([object("/a", [interface("a.b", signals: signals)])])?.describe()

@@ -3,6 +3,7 @@
 import ../description { Interface, Object }
 import ./grammar
 import ./spelling
+import ./xml
 
 pub spec fn is_valid(objects: [Object]) -> Bool {
   every j, object in objects {
@@ -64,4 +65,9 @@ pub spec fn has_valid_properties(interface: Interface) -> Bool {
   }
 }
 
-pub spec fn is_valid_help(help: [u8]) -> Bool { help.size <= 1024 and spelling.is_string(help) }
+pub spec fn is_valid_help(help: [u8]) -> Bool {
+  help.size <= 1024 and spelling.is_string(help) and xml.is_comment(comment_of(help))
+}
+
+// How Introspect shows a help text.
+pub spec fn comment_of(help: [u8]) -> [u8] { "<!-- ".bytes + help + " -->".bytes }
