@@ -1,5 +1,5 @@
 // Writes the XML that Introspect answers with. Nothing in it needs escaping, since a checked name
-// or signature has no quote, ampersand or angle bracket.
+// or signature has no quote, ampersand or angle bracket, and a checked help text fits in a comment.
 
 must not panic
 
@@ -20,8 +20,10 @@ pub fn xml_of(offers: [Offer], children: [[u8]]) -> List<u8> {
 }
 
 fn add_interface(edit xml: List<u8>, interface: Interface) {
+  add_help(edit xml, "  ", interface.help)
   add_line(edit xml, [`  <interface name="`, interface.name, `">`])
   for method in interface.methods {
+    add_help(edit xml, "    ", method.help)
     add_line(edit xml, [`    <method name="`, method.name, `">`])
     add_arguments(edit xml, method.arguments, ` direction="in"`)
     add_arguments(edit xml, method.results, ` direction="out"`)
@@ -29,6 +31,7 @@ fn add_interface(edit xml: List<u8>, interface: Interface) {
   }
 
   for signal in interface.signals {
+    add_help(edit xml, "    ", signal.help)
     add_line(edit xml, [`    <signal name="`, signal.name, `">`])
     add_arguments(edit xml, signal.signature, "")
     add_line(edit xml, ["    </signal>"])
@@ -36,6 +39,7 @@ fn add_interface(edit xml: List<u8>, interface: Interface) {
 
   for property in interface.properties {
     access = if property.is_writable { ` access="readwrite"/>` } else { ` access="read"/>` }
+    add_help(edit xml, "    ", property.help)
     add_line(edit xml, [
       `    <property name="`,
       property.name,
@@ -47,6 +51,10 @@ fn add_interface(edit xml: List<u8>, interface: Interface) {
   }
 
   add_line(edit xml, ["  </interface>"])
+}
+
+fn add_help(edit xml: List<u8>, indent: [u8], help: [u8]) {
+  if not help.is_empty() { add_line(edit xml, [indent, "<!-- ", help, " -->"]) }
 }
 
 // Adds an argument for each complete type of a well-formed signature.

@@ -86,3 +86,63 @@ test "an object lists its members, with one argument for each complete type" {
 
     """
 }
+
+// What comes after the standard interfaces in an object's XML.
+fn own_part(objects: [Object], path: Str) -> Text? {
+  standard = (try introspect([object("/")], "/")).trim_suffix("</node>\n")
+  (try (try introspect(objects, path)).strip_prefix(standard)).trim_suffix("\n</node>\n")
+}
+
+test "each help text comes just before its own element" {
+  fan = interface(
+    "a.Fan",
+    [method("Level", help: "Reads it.")],
+    [signal("Level", help: "It changed.")],
+    [property("Level", "u", help: "From 0 to 7.")],
+    help: "A fan.",
+  )
+
+  expect own_part([object("/a", [fan])], "/a") == """
+      <!-- A fan. -->
+      <interface name="a.Fan">
+        <!-- Reads it. -->
+        <method name="Level">
+        </method>
+        <!-- It changed. -->
+        <signal name="Level">
+        </signal>
+        <!-- From 0 to 7. -->
+        <property name="Level" type="u" access="read"/>
+      </interface>
+    """
+  expect introspect([object("/a", [fan])], "/") == "{start}\n  <node name=\"a\"/>\n</node>\n"
+}
+
+fn expect_shown(help: Str, lines: Str) {
+  own = interface("a.b", properties: [property("P", "u", help: help)])
+  expect own_part([object("/a", [own])], "/a") == """
+      <interface name="a.b">
+    {lines}    <property name="P" type="u" access="read"/>
+      </interface>
+    """
+}
+
+test "a help text is shown word for word" {
+  expect_shown(
+    "Below 20 % & unplugged, it's \"low\".\nTempérature < 45 °C.",
+    "    <!-- Below 20 % & unplugged, it's \"low\".\nTempérature < 45 °C. -->\n",
+  )
+
+  expect_shown(" ", "    <!--   -->\n")
+  expect_shown("\ta\r\n", "    <!-- \ta\r\n -->\n")
+  expect_shown("é".repeat(512), "    <!-- " + "é".repeat(512) + " -->\n")
+}
+
+test "an empty help text gives no comment" { expect_shown("", "") }
+
+test "an interface's help is only shown for the object that gives it" {
+  objects = [object("/a", [interface("a.Fan", help: "Left.")]), object("/b", [interface("a.Fan")])]
+  element = "  <interface name=\"a.Fan\">\n  </interface>"
+  expect own_part(objects, "/a") == "  <!-- Left. -->\n{element}"
+  expect own_part(objects, "/b") == element
+}

@@ -178,6 +178,25 @@ test "Set needs a writable property, and then exactly its type" {
     == "InvalidArgs"
 }
 
+fn two_fans(left_help: Str) -> Service {
+  fan = interface("a.Fan", [method("Stop")], properties: [property("Level", "u")])
+  Service([object("/a", [Interface { ..fan, help: left_help.bytes }]), object("/b", [fan])])
+}
+
+test "help changes no task and no error" {
+  path = each("/a", "/b")
+  message = each(
+    call(path, "a.Fan", "Stop"),
+    call(path, "a.Fan", "Stop", "u", [:uint32(1)]),
+    call(path, "a.Fan", "Nope"),
+    get("a.Fan", "Level", path),
+    get("a.Fan", "Nope", path),
+    get_all("a.Fan", path),
+  )
+
+  expect route(two_fans("Left."), message, 2) == route(two_fans(""), message, 2)
+}
+
 test "only a call is routed" {
   var message = call("/a", "a.Two", "Stop", "u", [:uint32(1)])
   message.header.kind = each(Kind.signal, Kind.error, Kind.method_return)
