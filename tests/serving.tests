@@ -54,6 +54,26 @@ fn random_objects(edit rng: Rng) -> List<Object> {
   )
 }
 
+// Put together, these look like elements and comments, but never have two hyphens in a row.
+const help_pieces: [Str] = ["é", " ", "\n", " -", "<!- ", " ->", "&", `<method name="Wipe">`]
+
+fn random_help(edit rng: Rng) -> List<u8> {
+  List.filled_by(rng.below(4), _ => pick(edit rng, help_pieces)).join("").into_bytes()
+}
+
+fn with_help(edit rng: Rng, take objects: List<Object>) -> List<Object> {
+  for edit each in objects {
+    for edit owner in each.interfaces {
+      owner.help = random_help(edit rng)
+      for edit its in owner.methods { its.help = random_help(edit rng) }
+      for edit its in owner.signals { its.help = random_help(edit rng) }
+      for edit its in owner.properties { its.help = random_help(edit rng) }
+    }
+  }
+
+  objects
+}
+
 fn call_of(path: Str, name: Str, member: Str, signature: Str) -> Header {
   header = Header { kind: :method_call, serial: 7, path, member, signature }
   if name.is_empty() { header } else { Header { ..header, interface: name } }
@@ -94,25 +114,42 @@ fn introspect(service: Service, path: Str) -> Listing? {
   if reply.header.kind is :error { return none }
   [:string(xml)] = reply.values else panic("Introspect gave no text")
 
-  var listing = Listing {}
-  for line in xml.utf8_lossy().lines() { read_line(edit listing, line.trim().split('"').list()) }
+  var listing = Listing {}, rest = xml.utf8() else panic("the XML isn't UTF-8")
+  while not rest.is_empty() {
+    (help, element) = cut_help(rest)
+    (line, later) = element.cut('\n')
+    read_line(edit listing, line.trim().split('"').list(), help)
+    rest = later else ""
+  }
+
   listing
 }
 
-fn read_line(edit listing: Listing, parts: [Str]) {
+// Returns the text of any comment that comes first, and what follows that.
+fn cut_help(xml: Str) -> (Str, Str) {
+  inside = xml.trim_start().strip_prefix("<!-- ") else return ("", xml)
+  (help, some(after)) = inside.cut_text(" -->\n") else panic("a comment doesn't end")
+  expect not help.is_empty()
+  expect ["<interface ", "<method ", "<signal ", "<property "].any(
+    tag => after.trim_start().starts_with(tag)
+  )
+  (help, after)
+}
+
+fn read_line(edit listing: Listing, parts: [Str], help: Str) {
   if parts is ["<node name=", name, _] { listing.children.push(name) }
-  if parts is ["<interface name=", name, _] { listing.interfaces.push(interface(name)) }
+  if parts is ["<interface name=", name, _] { listing.interfaces.push(interface(name, help: help)) }
   edit open = listing.interfaces.last() else return
   match parts {
-    ["<method name=", name, _] => open.methods.push(method(name))
-    ["<signal name=", name, _] => open.signals.push(signal(name))
+    ["<method name=", name, _] => open.methods.push(method(name, help: help))
+    ["<signal name=", name, _] => open.signals.push(signal(name, help: help))
     ["<arg type=", letters, _, "in", _] =>
       open.methods[open.methods.size - 1].arguments.extend(letters)
     ["<arg type=", letters, _, "out", _] =>
       open.methods[open.methods.size - 1].results.extend(letters)
     ["<arg type=", letters, _] => open.signals[open.signals.size - 1].signature.extend(letters)
     ["<property name=", name, _, letters, _, access, _] =>
-      open.properties.push(property(name, letters, access == "readwrite"))
+      open.properties.push(property(name, letters, access == "readwrite", help))
     else => {}
   }
 }
@@ -231,16 +268,22 @@ fn expected_access(interfaces: [Interface], path: [u8], verb: Str, values: [Valu
 // Returns the first word of each outcome.
 fn try_service(seed: u64) -> Set<Text> {
   var rng = random.new(seed), seen = Set<Text>()
-  objects = random_objects(edit rng)
+  bare_objects = random_objects(edit rng)
+  objects = with_help(edit rng, bare_objects)
+  bare = new_service(bare_objects)
   service = new_service(objects)
   for path in paths {
     listing = introspect(service, path)
     expect listing == expected_listing(objects, path)
+    expect introspect(bare, path) == expected_listing(bare_objects, path)
     for _ in 0..40 {
       bytes = random_call(edit rng, path)
       call = decode(bytes, 0, 9)
       found = outcome(objects, service, call)
       expect found == expected_outcome(listing, call)
+
+      // Help changes nothing but Introspect's reply, which is the only one that's a string.
+      if found != "reply s" { expect route(service, call, 2) == route(bare, call, 2) }
       seen.add(found.cut(' ').0)
     }
   }
