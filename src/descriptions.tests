@@ -44,11 +44,16 @@ pub fn power() -> Object {
       "org.example.Power",
       [
         method("GetSettings", "", `a{sv}`),
-        method("Configure", `a{sv}`),
+        method("Configure", `a{sv}`, help: "Sets ChargeLimit, SavesPower or both."),
         method("MeasureFirmware", "h", "x"),
       ],
       properties: [
-        property("ChargeLimit", "u", is_writable: true),
+        property(
+          "ChargeLimit",
+          "u",
+          is_writable: true,
+          help: "The percentage at which charging stops, from 0 to 100.",
+        ),
         property("SavesPower", "b", is_writable: true),
         property("Model", "s"),
       ],

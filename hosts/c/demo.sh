@@ -34,7 +34,9 @@ by_busctl() { on_object call $name "$@"; }
 by_gdbus() { gdbus call --address $address --dest $name --object-path $object --method "$name.$1" "$2"; }
 by_dbus_send() { dbus-send --bus=$address --print-reply --dest=$name $object "$name.$1"; }
 members_by_busctl() { on_object introspect --no-legend | tr -s ' '; }
-members_by_gdbus() { gdbus introspect --address $address --dest $name --object-path $object | tr -s ' \n' ' '; }
+introspect_by_gdbus() { gdbus introspect --address $address --dest $name --object-path $object "$@"; }
+members_by_gdbus() { introspect_by_gdbus | tr -s ' \n' ' '; }
+comments_by_gdbus() { introspect_by_gdbus --xml | grep -A1 --no-group-separator '<!--'; }
 
 await busctl --address=$address list
 "$service" bus 2>log &
@@ -70,6 +72,10 @@ signals: PropertiesChanged(s arg_0, a{sv} arg_1, as arg_2); properties: }; \
 interface $name { methods: GetSettings(out a{sv} arg_0); Configure(in a{sv} arg_0); \
 MeasureFirmware(in h arg_0, out x arg_1); signals: properties: readwrite u ChargeLimit = 100; \
 readwrite b SavesPower = false; readonly s Model = 'Example 13'; }; }; " members_by_gdbus
+expect '    <!-- Sets ChargeLimit, SavesPower or both. -->
+    <method name="Configure">
+    <!-- The percentage at which charging stops, from 0 to 100. -->
+    <property name="ChargeLimit" type="u" access="readwrite"/>' comments_by_gdbus
 expect 'a{sv} 3 "ChargeLimit" u 100 "SavesPower" b false "Model" s "Example 13"' \
   on_object call org.freedesktop.DBus.Properties GetAll s $name
 

@@ -53,13 +53,15 @@ static void log_refusal(buswire_Refusal refusal) {
 enum { GET_SETTINGS, CONFIGURE, MEASURE_FIRMWARE };
 static buswire_Method methods[] = {
   [GET_SETTINGS] = {.name = TEXT("GetSettings"), .results = TEXT("a{sv}")},
-  [CONFIGURE] = {.name = TEXT("Configure"), .arguments = TEXT("a{sv}")},
+  [CONFIGURE] = {.name = TEXT("Configure"), .arguments = TEXT("a{sv}"),
+                 .help = TEXT("Sets ChargeLimit, SavesPower or both.")},
   [MEASURE_FIRMWARE] = {.name = TEXT("MeasureFirmware"), .arguments = TEXT("h"), .results = TEXT("x")},
 };
 
 enum { CHARGE_LIMIT, SAVES_POWER, MODEL };
 static buswire_Property properties[] = {
-  [CHARGE_LIMIT] = {.name = TEXT("ChargeLimit"), .signature = TEXT("u"), .is_writable = true},
+  [CHARGE_LIMIT] = {.name = TEXT("ChargeLimit"), .signature = TEXT("u"), .is_writable = true,
+                    .help = TEXT("The percentage at which charging stops, from 0 to 100.")},
   [SAVES_POWER] = {.name = TEXT("SavesPower"), .signature = TEXT("b"), .is_writable = true},
   [MODEL] = {.name = TEXT("Model"), .signature = TEXT("s")},
 };
