@@ -7,6 +7,7 @@
 #include "buswire.h"
 
 #define TEXT(literal) ((buswire_Bytes){(const uint8_t *)(literal), sizeof(literal) - 1})
+#define NAME(literal) ((buswire_U8List){(uint8_t *)(literal), sizeof(literal) - 1, 0})
 #define VALUE(type, ...) ((buswire_Value){.kind = buswire_Value_##type, .type = __VA_ARGS__})
 #define COUNT(array) (sizeof(array) / sizeof *(array))
 #define CHECK(condition) check(condition, #condition, __FILE__, __LINE__)

@@ -15,6 +15,9 @@ dist/serving
 compile test/libdbus.c -l:libdbus-1.so.3 -o dist/libdbus
 dist/libdbus
 
+compile test/expat.c -l:libexpat.so.1 -o dist/expat
+dist/expat
+
 compile hosts/c/power.c -o dist/power
 hosts/c/demo.sh dist/power
 

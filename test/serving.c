@@ -2,8 +2,6 @@
 #include <pthread.h>
 #include "check.h"
 
-#define NAME(literal) ((buswire_U8List){(uint8_t *)(literal), sizeof(literal) - 1, 0})
-
 static const buswire_Envelope envelope = {.serial = 2};
 static const buswire_InterfacePosition first_interface = {0, 0};
 static const buswire_MemberPosition first_member = {0, 0, 0};
