@@ -131,6 +131,30 @@ static void many_properties(void) {
   buswire_drop_Service(&service);
 }
 
+static void the_most_help(void) {
+  enum { FITTING = 120000 };
+  static buswire_Property properties[MANY];
+  static uint8_t help[1024];
+  memset(help, 'a', sizeof help);
+  buswire_U8List *names = numbered_names("P");
+  for (int i = 0; i < MANY; i++) {
+    properties[i] = (buswire_Property){.name = names[i], .signature = NAME("u"), .help = {help, sizeof help, 0}};
+  }
+
+  double start = now();
+  buswire_Service service = with_properties(properties, FITTING);
+  printf("%d of the longest help texts: checked in %.0f ms", FITTING, (now() - start) * 1e3);
+  buswire_Message call = call_of(TEXT("/"), TEXT("Introspect"));
+  printf(", listed in %.0f ms\n", time_route(&service, call, FITTING * (sizeof help + 50)));
+  buswire_drop_Service(&service);
+
+  // This XML doesn't fit in a message.
+  service = with_properties(properties, MANY);
+  buswire_RouteOrRefusal result = buswire_route(&service, &call, 2);
+  CHECK(result.kind == buswire_RouteOrRefusal_failed && result.failed.reason == buswire_Reason_message_too_long);
+  buswire_drop_Service(&service);
+}
+
 static void the_limits_on_size_are_for_the_finished_message(void) {
   enum { COUNT = buswire_max_array_size / 8 };
   buswire_Value *values = malloc((1 + COUNT) * sizeof *values);
@@ -162,5 +186,6 @@ int main(void) {
   threads_share_a_service_that_outlives_its_description();
   many_objects();
   many_properties();
+  the_most_help();
   the_limits_on_size_are_for_the_finished_message();
 }
