@@ -5,6 +5,7 @@ must not panic
 
 import ./description { Interface }
 import ./paths { Offer }
+import ./standard/services { comment_of }
 
 const doctype = """
   <!DOCTYPE node PUBLIC "-//freedesktop//DTD D-BUS Object Introspection 1.0//EN"
@@ -54,6 +55,9 @@ fn add_interface(edit xml: List<u8>, interface: Interface) {
 }
 
 fn add_help(edit xml: List<u8>, indent: [u8], help: [u8]) {
+  // It's the very comment that `new_service` checked.
+  claim xml == if help.is_empty() { old xml } else { old xml + indent + comment_of(help) + ['\n'] }
+
   if not help.is_empty() { add_line(edit xml, [indent, "<!-- ", help, " -->"]) }
 }
 

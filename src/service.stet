@@ -4,10 +4,12 @@ must not panic
 
 import ./description { Interface, InterfacePosition, MemberPosition, Object, standard_interfaces }
 import ./header { reserved_interface, reserved_path }
+import ./lemmas/comments
 import ./refusal { Reason }
 import ./repeats { first_repeat }
 import ./signature
 import ./standard/services
+import ./standard/xml
 import ./text
 
 const max_help_size = 1024
@@ -135,6 +137,10 @@ fn check_help(help: [u8], part: Part) fails Flaw {
 // An XML comment has no escapes. With "-->", the rest of a text could list members that don't
 // exist, and with any of these, a conforming parser would refuse the whole document.
 fn fits_in_comment(help: [u8]) -> Bool {
+  claim result == xml.is_comment(services.comment_of(help))
+
+  proof comments.just_the_text_matters(help)
+  proof comments.forbidden_runs(help)
   not help.contains("--")
     and not help.contains("\u{fffe}")
     and not help.contains("\u{ffff}")
