@@ -140,7 +140,6 @@ fn fits_in_comment(help: [u8]) -> Bool {
   claim result == xml.is_comment(services.comment_of(help))
 
   proof comments.just_the_text_matters(help)
-  proof comments.forbidden_runs(help)
   not help.contains("--")
     and not help.contains("\u{fffe}")
     and not help.contains("\u{ffff}")
