@@ -2,6 +2,7 @@
 
 ## Open questions
 - **Is it right to refuse a help text that an XML comment can't hold?** The ticket calls help free text that's shown word for word, but a comment has no escapes. `--> <method name="Wipe"/> <!--` would list a method that can't be called. With `use --force` or a control character, a conforming parser such as expat refuses the whole XML, and lists nothing. Both break rule 9, so just those texts are refused. The other ways are to alter them, which breaks rule 11, or to show help in an annotation, which can be escaped.
+- **Should a description's path that merely starts with /org/freedesktop/DBus/Local be refused too?** /org/freedesktop/DBus/Locale is accepted, as the ticket says and the standard allows. But dbus-daemon compares only the start of a path, and disconnects a client that calls that one as well.
 
 ## Rules that must always hold
 1. No message, however hostile, crashes or hangs the daemon, or gives it more values than it allowed.

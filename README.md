@@ -61,7 +61,8 @@ Describe your objects once, and pass each decoded call to `route`. It either giv
 ```c
 #define NAME(s) {.data = (uint8_t *)(s), .size = sizeof(s) - 1}
 
-buswire_Property level = {.name = NAME("Level"), .signature = NAME("u"), .is_writable = true};
+buswire_Property level = {.name = NAME("Level"), .signature = NAME("u"), .is_writable = true,
+                          .help = NAME("From 0 to 7.")};
 buswire_Interface fan = {.name = NAME("org.example.Fan"), .properties = {.data = &level, .size = 1}};
 buswire_Object object = {.path = NAME("/fan"), .interfaces = {.data = &fan, .size = 1}};
 buswire_ServiceOrFlaw service = buswire_new_service((buswire_ObjectSlice){&object, 1});
@@ -82,13 +83,15 @@ buswire_ServiceOrFlaw service = buswire_new_service((buswire_ObjectSlice){&objec
 
 Any task can also be answered with an error, by `encode_reply`. You keep the properties' values, and give and get them bare: a `u` is the one node `uint32(80)`, with no variant around it. Several are given one after another, and a refusal's index is among those. A value of type `v` is a variant, whose content can have any type. `route` relies on `decode` to have checked the values against the call's signature, so don't give it a message that you put together yourself. It searches the objects in order, which takes about 2 ms for 200,000 of them.
 
+**Help.** An interface, a method, a signal or a property may have a `help` of up to 1,024 bytes of UTF-8, which Introspect shows word for word, as a comment just before its element. A comment has no escapes, so `new_service` refuses a text with two hyphens in a row, as in `--force`, or with a character that XML forbids, such as a control character other than a tab or a line break.
+
 ## The demo
 hosts/c/power.c is a small power service that joins a real bus, takes descriptors, answers calls and has three properties. It exits if the bus doesn't grant its name. This runs it on a private bus, and needs dbus-daemon, dbus-send, busctl and gdbus:
 ```sh
 cc -O2 -iquote dist/c hosts/c/power.c dist/c/libbuswire.a -pthread -o dist/power
 hosts/c/demo.sh dist/power
 ```
-test/hosts.sh builds and runs that and the C tests, which also need libdbus. It prints timings too. On the machine that this was written on, a call of 216 bytes takes about 0.3 µs to decode or encode, and a 64 MiB dictionary of 17 million values takes about a second to decode.
+test/hosts.sh builds and runs that and the C tests, which also need libdbus and expat. It prints timings too. On the machine that this was written on, a call of 216 bytes takes about 0.3 µs to decode or encode, and a 64 MiB dictionary of 17 million values takes about a second to decode.
 
 ## What's proved
 src/standard/ writes out the D-Bus standard's rules, with the choices in NOTES.md. It has its own grammar, alignments and limits, and the only code of the library's that it calls is `Value_descendants`. "Well formed" below means by those rules. The claims are in buswire.stet and proved.stet, and hold for every input.
@@ -114,6 +117,7 @@ src/standard/ writes out the D-Bus standard's rules, with the choices in NOTES.m
 
 **Serving a description**
 - `new_service` accepts a description just when it meets the rules in NOTES.md, and keeps it unchanged.
+- So a help text is accepted just when it has at most 1,024 bytes, is UTF-8, and makes exactly one well-formed XML comment. The function that writes it adds just that comment, with the text unchanged, after the indentation and before a line break, and adds nothing for an empty text. Where the comment goes is only tested.
 - `route` only gives a task for something that's declared at the call's path, and that the call names. For a call that `decode` returned, a method's arguments and a property's new value have exactly the declared types, and that property is writable. A message that isn't a method call is refused.
 - Every declared method can be run, every declared property and interface read, and every writable property set: a call that names it in full, with the declared types, always gets that task.
 - `encode_result`, `encode_property`, `encode_properties` and `encode_changes` succeed just when the position is in the description, no property is chosen twice, the values have the declared types, and the finished message meets the rules of `encode_reply` or `encode`. It decodes to the values that you gave, with their declared types, and with each property's name beside its value in a dictionary. A reply goes to the call's sender, and the signal comes from the object's path.
@@ -123,7 +127,8 @@ The proofs are of the Stet source, and count all NaNs as one value.
 ## What's only tested
 - That src/standard/ says what D-Bus means. libdbus gives the same verdict, fields and values for two million messages, most of them damaged, except where NOTES.md says that the two differ on purpose. Half of them come from a separate writer (test/random_message.h), with random types, descriptors, unknown fields, fields in any order and nesting around each limit. Random trees are also compared with a plain model (tests/model.tests), and one call that GLib wrote is decoded in both orders.
 - The replies that `route` builds: which error a call gets, and the answers to Ping, Introspect and GetAll of a standard interface. So is which interface is chosen for a call that names none. On random services, the XML is read back and compared with the description, and random calls are compared with a model that knows only that XML (tests/serving.tests). That's what checks that introspection lists exactly what can be called, read and set. busctl and gdbus read the demo's.
+- That each help text appears once, just before what it's about, and changes nothing else. Those random services have help, which is read back too, and each is compared with the same service without it. expat gives the same verdict as `new_service` on every character, and on all short runs of markup.
 - Which reason and place a refusal gives, and its words.
 - What only C can see: that each text is a C string inside the bytes that you passed, that `decode` keeps a NaN's bits and `encode` doesn't, and that the deepest message fits in `buswire_stet_deepest_stack` bytes of stack.
-- The largest message and arrays, through the built library, and that the work stops where your limit on values is reached. So are descriptions of 200,000 objects or properties, and threads that share a service.
+- The largest message and arrays, through the built library, and that the work stops where your limit on values is reached. So are descriptions of 200,000 objects or properties, more help than a reply can hold, and threads that share a service.
 - The demo service, which also has to keep answering, and close every descriptor, through 20,000 random, damaged or overlong messages, and to send one error to a waiting caller whose body is refused. Each change to its properties has to send one signal, with just those.
