@@ -94,10 +94,11 @@ hosts/c/demo.sh dist/power
 test/hosts.sh builds and runs that and the C tests, which also need libdbus and expat. It prints timings too. On the machine that this was written on, a call of 216 bytes takes about 0.3 µs to decode or encode, and a 64 MiB dictionary of 17 million values takes about a second to decode.
 
 ## What's proved
-src/standard/ writes out the D-Bus standard's rules, with the choices in NOTES.md. It has its own grammar, alignments and limits, and the only code of the library's that it calls is `Value_descendants`. "Well formed" below means by those rules. The claims are in buswire.stet and proved.stet, and hold for every input.
+src/standard/ writes out the D-Bus standard's rules, with the choices in NOTES.md. It has its own grammar, alignments and limits, and the only code of the library's that it calls is `Value_descendants`. "Well formed" below means by those rules, and a bus may be stricter: dbus-daemon disconnects whoever sends a path or an interface that merely starts with a reserved one. The claims are in buswire.stet and proved.stet, and hold for every input.
 
-**Any call**
-- Decoding, encoding, checking a description and routing end, and never index out of range, overflow or panic. The process does still abort if memory or stack runs out, or if C passes a `kind` or an `order` that isn't one of the header's constants. The latter is checked on every call.
+**No crash or hang**
+- Decoding, encoding, checking a description and routing always end, and never index out of range, overflow or panic.
+- The process still aborts if memory or stack runs out, which a sender can cause if you allow too many values or too little stack (see Memory, above). It also aborts if C passes a `kind` or an `order` that isn't one of buswire.h's constants, which is checked on every call.
 
 **Decoding**
 - `decode` accepts a message just when it's well formed, the descriptors that it declares or names were supplied, and it's within your limit on values. The header and the values that it returns are those that the bytes stand for.
@@ -117,12 +118,17 @@ src/standard/ writes out the D-Bus standard's rules, with the choices in NOTES.m
 
 **Serving a description**
 - `new_service` accepts a description just when it meets the rules in NOTES.md, and keeps it unchanged.
-- So a help text is accepted just when it has at most 1,024 bytes, is UTF-8, and makes exactly one well-formed XML comment. The function that writes it adds just that comment, with the text unchanged, after the indentation and before a line break, and adds nothing for an empty text. Where the comment goes is only tested.
+- So a help text is accepted just when it has at most 1,024 bytes, is UTF-8, and makes exactly one well-formed XML comment. The function that writes a comment leaves the text unchanged, and writes nothing for an empty one.
 - `route` only gives a task for something that's declared at the call's path, and that the call names. For a call that `decode` returned, a method's arguments and a property's new value have exactly the declared types, and that property is writable. A message that isn't a method call is refused.
-- Every declared method can be run, every declared property and interface read, and every writable property set: a call that names it in full, with the declared types, always gets that task.
-- `encode_result`, `encode_property`, `encode_properties` and `encode_changes` succeed just when the position is in the description, no property is chosen twice, the values have the declared types, and the finished message meets the rules of `encode_reply` or `encode`. It decodes to the values that you gave, with their declared types, and with each property's name beside its value in a dictionary. A reply goes to the call's sender, and the signal comes from the object's path.
+- A call to run a declared method, read a declared property or interface, or set a writable property always gets its task, if it names the interface and has the declared types.
+- The replies that `route` builds itself, such as errors and Introspect's XML, are only tested. So it isn't proved that the XML lists what you declared, or shows each help text once and in its place.
 
-The proofs are of the Stet source, and count all NaNs as one value.
+**Answering a task**
+- `encode_result`, `encode_property`, `encode_properties` and `encode_changes` succeed just when the position is in the description, no property is chosen twice, the values have the declared types, and the finished message meets the rules of `encode_reply` or `encode`. So a value that Set accepted can still be too deep or too long for GetAll or PropertiesChanged, which put it in a dictionary.
+- An answer decodes to the values that you gave, and in a dictionary each is beside its property's name. The types and names are those declared at the position that you pass, which isn't compared with the call.
+- A reply goes to the call's sender, and the signal comes from the object's path.
+
+The proofs are of the Stet source, and count all NaNs as one value. They rely on C to pass true sizes, and booleans that are 0 or 1.
 
 ## What's only tested
 - That src/standard/ says what D-Bus means. libdbus gives the same verdict, fields and values for two million messages, most of them damaged, except where NOTES.md says that the two differ on purpose. Half of them come from a separate writer (test/random_message.h), with random types, descriptors, unknown fields, fields in any order and nesting around each limit. Random trees are also compared with a plain model (tests/model.tests), and one call that GLib wrote is decoded in both orders.
