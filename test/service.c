@@ -3,11 +3,9 @@
 #define _GNU_SOURCE
 #include <endian.h>
 #include <fcntl.h>
-#include <sys/socket.h>
-#include <sys/un.h>
 #include <sys/wait.h>
 #include <unistd.h>
-#include "check.h"
+#include "connection.h"
 #include "random_message.h"
 
 static const char *service_path, *socket_path;
@@ -17,49 +15,13 @@ static int connection;
 // Every descriptor that's sent is this pipe's writing end, so the other end shows if one is left open.
 static int pipe_ends[2];
 
-static void send_bytes(buswire_Bytes bytes) {
-  CHECK(send(connection, bytes.data, bytes.size, MSG_NOSIGNAL) == (ssize_t)bytes.size);
-}
-
 static void send_with_descriptors(buswire_Bytes bytes, uint32_t count) {
-  union { struct cmsghdr rights; char bytes[CMSG_SPACE(MAX_DESCRIPTORS * sizeof(int))]; } control = {
-    {.cmsg_len = CMSG_LEN(count * sizeof(int)), .cmsg_level = SOL_SOCKET, .cmsg_type = SCM_RIGHTS}};
-  for (uint32_t i = 0; i < count; i++) memcpy(CMSG_DATA(&control.rights) + i * sizeof(int), &pipe_ends[1], sizeof(int));
-  struct msghdr packet = {.msg_iov = &(struct iovec){(void *)bytes.data, bytes.size}, .msg_iovlen = 1,
-                          .msg_control = &control, .msg_controllen = CMSG_SPACE(count * sizeof(int))};
-  CHECK(sendmsg(connection, &packet, MSG_NOSIGNAL) == (ssize_t)bytes.size);
-}
-
-static void receive_bytes(void *into, size_t size) { CHECK(recv(connection, into, size, MSG_WAITALL) == (ssize_t)size); }
-
-// These bytes, and so a header's texts, last until the next message is received.
-static buswire_U8List receive_message(void) {
-  static uint8_t bytes[1024];
-  receive_bytes(bytes, buswire_prefix_size);
-  buswire_IntOrRefusal size = buswire_message_size((buswire_Bytes){bytes, buswire_prefix_size});
-  CHECK(size.kind == buswire_IntOrRefusal_ok && (size_t)size.ok <= sizeof bytes);
-  receive_bytes(bytes + buswire_prefix_size, (size_t)size.ok - buswire_prefix_size);
-  return (buswire_U8List){bytes, (size_t)size.ok, 0};
-}
-
-static buswire_Header receive_header(void) {
-  buswire_Message message = must_decode(receive_message());
-  buswire_Header header = message.header;
-  buswire_drop_Message(&message);
-  return header;
-}
-
-static void send_message(buswire_Header header, const buswire_Value *values, size_t count) {
-  buswire_U8List bytes = must_encode(header, values, count);
-  send_bytes(bytes_of(bytes));
-  buswire_drop_U8List(&bytes);
+  send_with_copies(connection, bytes, pipe_ends[1], count);
 }
 
 // Returns the serial of its request for a name.
 static uint32_t start_service(void) {
-  struct sockaddr_un address = {.sun_family = AF_UNIX};
-  CHECK(strlen(socket_path) < sizeof address.sun_path);
-  strcpy(address.sun_path, socket_path);
+  struct sockaddr_un address = address_of(socket_path);
   unlink(socket_path);
   int listener = socket(AF_UNIX, SOCK_STREAM | SOCK_CLOEXEC, 0);
   CHECK(bind(listener, (struct sockaddr *)&address, sizeof address) == 0 && listen(listener, 1) == 0);
@@ -75,10 +37,10 @@ static uint32_t start_service(void) {
   CHECK(pipe2(pipe_ends, O_NONBLOCK | O_CLOEXEC) == 0);
 
   char greeting[sizeof "\0AUTH EXTERNAL\r\nDATA\r\nNEGOTIATE_UNIX_FD\r\nBEGIN\r\n" - 1];
-  receive_bytes(greeting, sizeof greeting);
-  send_bytes(TEXT("DATA\r\nOK 0\r\nAGREE_UNIX_FD\r\n"));
-  CHECK(same_bytes(receive_header().member.value, TEXT("Hello")));
-  buswire_Header request = receive_header();
+  receive_bytes(connection, greeting, sizeof greeting);
+  send_bytes(connection, TEXT("DATA\r\nOK 0\r\nAGREE_UNIX_FD\r\n"));
+  CHECK(same_bytes(receive_header(connection).member.value, TEXT("Hello")));
+  buswire_Header request = receive_header(connection);
   CHECK(same_bytes(request.member.value, TEXT("RequestName")));
   return request.serial;
 }
@@ -97,10 +59,10 @@ static buswire_Header call_of(buswire_Bytes member, buswire_Bytes signature) {
 
 // Returns how many errors came first, for earlier calls.
 static int check_that_it_answers(void) {
-  send_message(call_of(TEXT("GetSettings"), TEXT("")), NULL, 0);
+  send_message(connection, call_of(TEXT("GetSettings"), TEXT("")), NULL, 0);
   buswire_Header reply;
   int errors = 0;
-  while ((reply = receive_header()).kind == buswire_Kind_error) errors++;
+  while ((reply = receive_header(connection)).kind == buswire_Kind_error) errors++;
   CHECK(reply.kind == buswire_Kind_method_return && same_bytes(reply.signature, TEXT("a{sv}")));
   return errors;
 }
@@ -115,7 +77,7 @@ static void send_sized(bool is_big, uint32_t fields_size, uint32_t body_size, ui
   static uint8_t zeros[1 << 20];
   for (size_t left = ((size_t)fields_size + 7) / 8 * 8 + body_size; left > 0;) {
     size_t size = left < sizeof zeros ? left : sizeof zeros;
-    send_bytes((buswire_Bytes){zeros, size});
+    send_bytes(connection, (buswire_Bytes){zeros, size});
     left -= size;
   }
 }
@@ -163,7 +125,7 @@ static void it_outlives_any_message_that_has_the_size_it_declares(void) {
 // The service has none of the methods that these tests call.
 static void check_that_it_gets_one_error(const buswire_Header *call) {
   if (buswire_expects_reply(call)) {
-    buswire_Header reply = receive_header();
+    buswire_Header reply = receive_header(connection);
     CHECK(reply.kind == buswire_Kind_error && reply.reply_serial.value == call->serial);
     CHECK(reply.destination.is_some == call->sender.is_some);
     CHECK(!call->sender.is_some || same_bytes(reply.destination.value, call->sender.value));
@@ -194,7 +156,7 @@ static void a_caller_that_waits_is_answered_whatever_its_body(void) {
   for (uint32_t count = 1; count < COUNT(values); count++) {
     values[0] = VALUE(array, count);
     values[count] = VALUE(uint32, count);
-    send_message(call, values, 1 + count);
+    send_message(connection, call, values, 1 + count);
     check_that_it_gets_one_error(&call);
   }
   CHECK(stop_service() == 0);
@@ -203,11 +165,10 @@ static void a_caller_that_waits_is_answered_whatever_its_body(void) {
 #define LIMIT(number) VALUE(string, TEXT("ChargeLimit")), VALUE(variant, {TEXT("u"), 1}), VALUE(uint32, number)
 #define SAVING(is_on) VALUE(string, TEXT("SavesPower")), VALUE(variant, {TEXT("b"), 1}), VALUE(boolean, is_on)
 #define ENTRY(pair) VALUE(dict_entry, 3), pair
-#define NODES(...) (buswire_Value[]){__VA_ARGS__}, COUNT(((buswire_Value[]){__VA_ARGS__}))
 #define POWER VALUE(string, TEXT("org.example.Power"))
 
 static void check_that_it_signals(const buswire_Value *values, size_t count) {
-  buswire_U8List received = receive_message();
+  buswire_U8List received = receive_message(connection);
   buswire_Message message = must_decode(received);
   buswire_Header header = {
     .kind = buswire_Kind_signal, .flags = buswire_no_reply_expected, .serial = message.header.serial,
@@ -220,12 +181,12 @@ static void check_that_it_signals(const buswire_Value *values, size_t count) {
 }
 
 static bool gets_an_empty_reply(void) {
-  buswire_Header reply = receive_header();
+  buswire_Header reply = receive_header(connection);
   return reply.kind == buswire_Kind_method_return && reply.signature.size == 0;
 }
 
 static bool gets_invalid_args(void) {
-  buswire_Header reply = receive_header();
+  buswire_Header reply = receive_header(connection);
   return reply.kind == buswire_Kind_error
     && same_bytes(reply.error_name.value, TEXT("org.freedesktop.DBus.Error.InvalidArgs"));
 }
@@ -234,27 +195,27 @@ static bool gets_invalid_args(void) {
 static void each_change_sends_one_signal(void) {
   buswire_Header set = call_of(TEXT("Set"), TEXT("ssv")), configure = call_of(TEXT("Configure"), TEXT("a{sv}"));
   start_service();
-  send_message(set, NODES(POWER, LIMIT(80)));
+  send_message(connection, set, NODES(POWER, LIMIT(80)));
   check_that_it_signals(NODES(POWER, VALUE(array, 4), ENTRY(LIMIT(80)), VALUE(array, 0)));
   CHECK(gets_an_empty_reply());
-  send_message(set, NODES(POWER, LIMIT(80)));
+  send_message(connection, set, NODES(POWER, LIMIT(80)));
   CHECK(gets_an_empty_reply());
-  send_message(set, NODES(POWER, LIMIT(101)));
+  send_message(connection, set, NODES(POWER, LIMIT(101)));
   CHECK(gets_invalid_args());
 
-  send_message(configure, NODES(VALUE(array, 8), ENTRY(LIMIT(80)), ENTRY(SAVING(true))));
+  send_message(connection, configure, NODES(VALUE(array, 8), ENTRY(LIMIT(80)), ENTRY(SAVING(true))));
   check_that_it_signals(NODES(POWER, VALUE(array, 4), ENTRY(SAVING(true)), VALUE(array, 0)));
   CHECK(gets_an_empty_reply());
-  send_message(configure, NODES(VALUE(array, 8), ENTRY(SAVING(false)), ENTRY(LIMIT(100))));
+  send_message(connection, configure, NODES(VALUE(array, 8), ENTRY(SAVING(false)), ENTRY(LIMIT(100))));
   check_that_it_signals(NODES(POWER, VALUE(array, 8), ENTRY(LIMIT(100)), ENTRY(SAVING(false)), VALUE(array, 0)));
   CHECK(gets_an_empty_reply());
-  send_message(configure, NODES(VALUE(array, 8), ENTRY(LIMIT(50)), ENTRY(LIMIT(100))));
+  send_message(connection, configure, NODES(VALUE(array, 8), ENTRY(LIMIT(50)), ENTRY(LIMIT(100))));
   CHECK(gets_an_empty_reply());
-  send_message(configure, NODES(VALUE(array, 8), ENTRY(SAVING(true)), ENTRY(LIMIT(101))));
+  send_message(connection, configure, NODES(VALUE(array, 8), ENTRY(SAVING(true)), ENTRY(LIMIT(101))));
   CHECK(gets_invalid_args());
 
   set.flags = buswire_no_reply_expected;
-  send_message(set, NODES(POWER, SAVING(true)));
+  send_message(connection, set, NODES(POWER, SAVING(true)));
   check_that_it_signals(NODES(POWER, VALUE(array, 4), ENTRY(SAVING(true)), VALUE(array, 0)));
   CHECK(check_that_it_answers() == 0);
   CHECK(stop_service() == 0);
@@ -269,7 +230,7 @@ static int exit_code_after(buswire_Bytes sender, uint32_t result, bool is_about_
     answer.kind = buswire_Kind_error;
     answer.error_name = (buswire_BytesOrNone){true, TEXT("org.freedesktop.DBus.Error.AccessDenied")};
   }
-  send_message(answer, &VALUE(uint32, result), result != 0);
+  send_message(connection, answer, &VALUE(uint32, result), result != 0);
   return stop_service();
 }
 
