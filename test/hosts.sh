@@ -23,3 +23,6 @@ hosts/c/demo.sh dist/power
 
 compile test/service.c -o dist/service
 dist/service dist/power dist/bus
+
+compile test/clients.c -o dist/clients
+dist/clients dist/power hosts/c/bus.conf dist

@@ -1,0 +1,147 @@
+// Plays the clients of hosts/c/power.c on a real bus, where one of them tries to stop it for the others.
+// Usage: clients PATH_OF_THE_SERVICE PATH_OF_BUS_CONF FOLDER_FOR_A_SOCKET
+#define _GNU_SOURCE
+#include <fcntl.h>
+#include <signal.h>
+#include <sys/prctl.h>
+#include <sys/wait.h>
+#include "lingering.h"
+
+static char *service_path;
+static pid_t service;
+static int nowhere;
+
+// The program is killed when this one ends, even by a failed check.
+static pid_t start(char **arguments, int log) {
+  pid_t child = fork();
+  CHECK(child >= 0);
+  if (child > 0) return child;
+  CHECK(prctl(PR_SET_PDEATHSIG, SIGKILL) == 0);
+  dup2(log, STDERR_FILENO);
+  execvp(arguments[0], arguments);
+  _exit(127);
+}
+
+// Returns false if it had ended already.
+static bool stop(pid_t child) {
+  int status;
+  CHECK(kill(child, SIGKILL) == 0 && waitpid(child, &status, 0) == child);
+  return WIFSIGNALED(status) && WTERMSIG(status) == SIGKILL;
+}
+
+static buswire_Header call_of(buswire_Bytes member, buswire_Bytes signature) {
+  static uint32_t serial;
+  return (buswire_Header){.kind = buswire_Kind_method_call, .serial = ++serial,
+                          .destination = {true, TEXT("org.example.Power")}, .path = {true, TEXT("/org/example/Power")},
+                          .member = {true, member}, .signature = signature};
+}
+
+static buswire_Header reply_to(int client, buswire_Header call) {
+  buswire_Header reply;
+  while ((reply = receive_header(client)).kind == buswire_Kind_signal) {}
+  CHECK(reply.reply_serial.value == call.serial);
+  return reply;
+}
+
+static buswire_Header ask(int client, buswire_Header call, const buswire_Value *values, size_t count) {
+  send_message(client, call, values, count);
+  return reply_to(client, call);
+}
+
+static bool is_error(buswire_Header reply, buswire_Bytes name) {
+  return reply.kind == buswire_Kind_error && same_bytes(reply.error_name.value, name);
+}
+
+static int join_bus(void) {
+  struct sockaddr_un address = address_of("bus");
+  int client = socket(AF_UNIX, SOCK_STREAM | SOCK_CLOEXEC, 0);
+  for (int tries = 0; connect(client, (struct sockaddr *)&address, sizeof address) < 0; tries++) {
+    CHECK(tries < 1000 && usleep(10000) == 0);
+  }
+  CHECK(setsockopt(client, SOL_SOCKET, SO_RCVTIMEO, &(struct timeval){.tv_sec = 10}, sizeof(struct timeval)) == 0);
+
+  send_bytes(client, TEXT("\0AUTH EXTERNAL\r\nDATA\r\nNEGOTIATE_UNIX_FD\r\nBEGIN\r\n"));
+  char letter;
+  for (int lines = 0; lines < 3; lines += letter == '\n') receive_bytes(client, &letter, 1);
+  buswire_Header hello = call_of(TEXT("Hello"), TEXT(""));
+  hello.destination = hello.interface = (buswire_BytesOrNone){true, TEXT("org.freedesktop.DBus")};
+  hello.path.value = TEXT("/org/freedesktop/DBus");
+  CHECK(ask(client, hello, NULL, 0).kind == buswire_Kind_method_return);
+  return client;
+}
+
+// Each time, it's a new client that asks.
+static bool gives_its_settings(void) {
+  int client = join_bus();
+  buswire_Header reply = ask(client, call_of(TEXT("GetSettings"), TEXT("")), NULL, 0);
+  CHECK(close(client) == 0);
+  return reply.kind == buswire_Kind_method_return && same_bytes(reply.signature, TEXT("a{sv}"));
+}
+
+static void check_that_others_are_answered(void) {
+  double start = now();
+  CHECK(gives_its_settings());
+  CHECK(now() - start < 1);
+}
+
+static void start_service(int log) {
+  service = start((char *[]){service_path, "bus", NULL}, log);
+  CHECK_SOON(gives_its_settings());
+}
+
+// The arguments of Configure({"Fans": <[0, 1, … 1999]>}), which are more than the service takes.
+enum { TOO_MANY = 5 + 2000 };
+static const buswire_Value *too_many_values(void) {
+  static buswire_Value values[TOO_MANY];
+  memcpy(values, (buswire_Value[]){VALUE(array, 2004), VALUE(dict_entry, 2003), VALUE(string, TEXT("Fans")),
+                                   VALUE(variant, {TEXT("au"), 2001}), VALUE(array, 2000)}, 5 * sizeof *values);
+  for (uint32_t i = 0; i < 2000; i++) values[5 + i] = VALUE(uint32, i);
+  return values;
+}
+
+static buswire_Header ask_with(int client, int descriptor, buswire_Header call, const buswire_Value *values, size_t count) {
+  call.descriptor_count = 1;
+  buswire_U8List bytes = must_encode(call, values, count);
+  give_away(client, bytes_of(bytes), descriptor);
+  buswire_drop_U8List(&bytes);
+  return reply_to(client, call);
+}
+
+static void a_lingering_socket_keeps_nobody_waiting(void) {
+  start_service(nowhere);
+  int before = descriptors_of(service), client = join_bus(), listener = listener_that_never_reads();
+  for (int round = 0; round < 20; round++) {
+    buswire_Header call = call_of(TEXT("MeasureFirmware"), TEXT("h"));
+    buswire_Header reply = ask_with(client, lingering_socket(listener), call, NODES(VALUE(descriptor, 0)));
+    CHECK(reply.kind == buswire_Kind_method_return);
+    check_that_others_are_answered();
+  }
+
+  buswire_Header call = call_of(TEXT("Nope"), TEXT("h"));
+  buswire_Header reply = ask_with(client, lingering_socket(listener), call, NODES(VALUE(descriptor, 0)));
+  CHECK(is_error(reply, TEXT("org.freedesktop.DBus.Error.UnknownMethod")));
+  check_that_others_are_answered();
+
+  call = call_of(TEXT("Configure"), TEXT("a{sv}"));
+  reply = ask_with(client, lingering_socket(listener), call, too_many_values(), TOO_MANY);
+  CHECK(is_error(reply, TEXT("org.freedesktop.DBus.Error.LimitsExceeded")));
+  check_that_others_are_answered();
+
+  CHECK(close(listener) == 0 && close(client) == 0);
+  CHECK_SOON(descriptors_of(service) == before);
+  CHECK(stop(service));
+}
+
+int main(int argc, char **argv) {
+  CHECK(argc == 4);
+  alarm(120);
+  char *config = realpath(argv[2], NULL);
+  CHECK((service_path = realpath(argv[1], NULL)) && config && chdir(argv[3]) == 0);
+  CHECK((nowhere = open("/dev/null", O_WRONLY | O_CLOEXEC)) >= 0);
+  pid_t bus = start((char *[]){"dbus-daemon", "--config-file", config, "--nofork", "--nosyslog", NULL}, STDERR_FILENO);
+  CHECK(close(join_bus()) == 0);  // The service can't start before the bus has.
+
+  a_lingering_socket_keeps_nobody_waiting();
+
+  CHECK(stop(bus) && unlink("bus") == 0);
+}
