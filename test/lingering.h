@@ -1,4 +1,4 @@
-// Sockets whose last close waits for a minute, and a count of the descriptors that a process has.
+// Sockets whose last close waits for a minute, and counts of what a process holds.
 #pragma once
 #include <dirent.h>
 #include <netinet/in.h>
@@ -54,3 +54,4 @@ static inline int entries_in(pid_t process, const char *folder) {
 }
 
 static inline int descriptors_of(pid_t process) { return entries_in(process, "fd"); }
+static inline int threads_of(pid_t process) { return entries_in(process, "task"); }

@@ -3,10 +3,14 @@
 #define _GNU_SOURCE
 #include <endian.h>
 #include <fcntl.h>
+#include <pthread.h>
+#include <sys/resource.h>
 #include <sys/wait.h>
 #include <unistd.h>
-#include "connection.h"
+#include "lingering.h"
 #include "random_message.h"
+
+enum { USUAL_DESCRIPTOR_LIMIT = 1024 };
 
 static const char *service_path, *socket_path;
 static pid_t service;
@@ -29,10 +33,12 @@ static uint32_t start_service(void) {
   CHECK((service = fork()) >= 0);
   if (service == 0) {
     CHECK(freopen("/dev/null", "w", stderr));  // It logs each message that it refuses.
+    CHECK(setrlimit(RLIMIT_NOFILE, &(struct rlimit){USUAL_DESCRIPTOR_LIMIT, USUAL_DESCRIPTOR_LIMIT}) == 0);
     execl(service_path, service_path, socket_path, NULL);
     _exit(127);
   }
   CHECK((connection = accept(listener, NULL, NULL)) >= 0);
+  CHECK(setsockopt(connection, SOL_SOCKET, SO_RCVTIMEO, &(struct timeval){.tv_sec = 10}, sizeof(struct timeval)) == 0);
   CHECK(close(listener) == 0 && unlink(socket_path) == 0);
   CHECK(pipe2(pipe_ends, O_NONBLOCK | O_CLOEXEC) == 0);
 
@@ -162,6 +168,94 @@ static void a_caller_that_waits_is_answered_whatever_its_body(void) {
   CHECK(stop_service() == 0);
 }
 
+// Closing the result closes the descriptor, which is waiting to be received there.
+static int inside_a_socket(int descriptor) {
+  int ends[2];
+  CHECK(socketpair(AF_UNIX, SOCK_STREAM | SOCK_CLOEXEC, 0, ends) == 0);
+  give_away(ends[0], TEXT("ab"), descriptor);
+  CHECK(close(ends[0]) == 0);
+  return ends[1];
+}
+
+// A splice holds its pipe's lock while it waits for data. Closing that pipe waits too, despite any signal.
+static void *lock_the_pipe(void *source) {
+  CHECK(splice(*(int *)source, NULL, pipe_ends[1], NULL, 1, 0) == 0);
+  return NULL;
+}
+
+static void give_away_with_any_message(int descriptor) {
+  if (one_in(500)) {
+    static uint8_t too_long[buswire_prefix_size + buswire_max_message_size];
+    memcpy(too_long, "B\1\0\1\10\0\0\0\0\0\0\1", 12);
+    give_away(connection, (buswire_Bytes){too_long, sizeof too_long}, descriptor);
+  } else {
+    static Draft draft;
+    write_random_message(&draft);
+    give_away(connection, (buswire_Bytes){draft.bytes, draft.size}, descriptor);
+  }
+}
+
+// There are more of these than it may have open, so it can't just keep them.
+static void no_descriptor_keeps_it_waiting_or_stays_open(void) {
+  enum { LOCKED = 300 };
+  start_service();
+  int descriptors = descriptors_of(service), threads = threads_of(service), listener = listener_that_never_reads();
+
+  int locked[LOCKED], locked_left = LOCKED, source[2];
+  char path[32];
+  snprintf(path, sizeof path, "/proc/self/fd/%d", pipe_ends[0]);
+  for (int i = 0; i < LOCKED; i++) CHECK((locked[i] = open(path, O_RDONLY | O_CLOEXEC)) >= 0);
+  CHECK(fcntl(pipe_ends[1], F_SETFL, 0) == 0 && socketpair(AF_UNIX, SOCK_STREAM | SOCK_CLOEXEC, 0, source) == 0);
+  pthread_t locker;
+  CHECK(pthread_create(&locker, NULL, lock_the_pipe, &source[0]) == 0 && usleep(100000) == 0);
+
+  for (int round = 0; round < 2 * USUAL_DESCRIPTOR_LIMIT; round++) {
+    int descriptor = locked_left > 0 && one_in(5) ? locked[--locked_left] : lingering_socket(listener);
+    for (int depth = random() % 3; depth > 0; depth--) descriptor = inside_a_socket(descriptor);
+    give_away_with_any_message(descriptor);
+    double start = now();
+    check_that_it_answers();
+    CHECK(now() - start < 1);
+  }
+  CHECK(locked_left == 0);
+  CHECK_SOON(descriptors_of(service) == descriptors);
+
+  // The sockets still have a minute to linger, but that mustn't cost it anything.
+  CHECK(close(source[1]) == 0 && pthread_join(locker, NULL) == 0 && close(source[0]) == 0);
+  CHECK_SOON(threads_of(service) == threads);
+  CHECK(close(listener) == 0 && stop_service() == 0);
+}
+
+// A bus closes its own copy once it has passed a descriptor on, and may be the slower of the two.
+static void it_leaves_no_lingering_socket_for_the_bus_to_wait_on(void) {
+  start_service();
+  int descriptors = descriptors_of(service), listener = listener_that_never_reads(), copy = lingering_socket(listener);
+  buswire_U8List call = must_encode(call_of(TEXT("Nope"), TEXT("")), NULL, 0);
+  send_with_copies(connection, bytes_of(call), copy, 1);
+  buswire_drop_U8List(&call);
+  CHECK(check_that_it_answers() == 1);
+  CHECK_SOON(descriptors_of(service) == descriptors);
+
+  double start = now();
+  CHECK(close(copy) == 0 && now() - start < 1);
+  CHECK(close(listener) == 0 && stop_service() == 0);
+}
+
+// If it fell behind in closing these, it would have no room for the next caller's.
+static void a_flood_of_descriptors_leaves_room_for_more(void) {
+  start_service();
+  buswire_Header call = call_of(TEXT("MeasureFirmware"), TEXT("h"));
+  call.descriptor_count = MOST_DESCRIPTORS_AT_ONCE;
+  buswire_U8List bytes = must_encode(call, NODES(VALUE(descriptor, 0)));
+  enum { CALLS = 100, AHEAD = 3 };
+  for (int round = 0; round < CALLS + AHEAD; round++) {
+    if (round < CALLS) send_with_descriptors(bytes_of(bytes), call.descriptor_count);
+    if (round >= AHEAD) CHECK(receive_header(connection).kind == buswire_Kind_method_return);
+  }
+  buswire_drop_U8List(&bytes);
+  CHECK(stop_service() == 0);
+}
+
 #define LIMIT(number) VALUE(string, TEXT("ChargeLimit")), VALUE(variant, {TEXT("u"), 1}), VALUE(uint32, number)
 #define SAVING(is_on) VALUE(string, TEXT("SavesPower")), VALUE(variant, {TEXT("b"), 1}), VALUE(boolean, is_on)
 #define ENTRY(pair) VALUE(dict_entry, 3), pair
@@ -250,6 +344,9 @@ int main(int argc, char **argv) {
   it_outlives_a_message_that_the_bus_made_too_long();
   it_outlives_any_message_that_has_the_size_it_declares();
   a_caller_that_waits_is_answered_whatever_its_body();
+  no_descriptor_keeps_it_waiting_or_stays_open();
+  it_leaves_no_lingering_socket_for_the_bus_to_wait_on();
+  a_flood_of_descriptors_leaves_room_for_more();
   each_change_sends_one_signal();
   it_fails_just_if_the_bus_itself_withholds_its_name();
 }
