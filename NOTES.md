@@ -18,6 +18,7 @@
 11. Each help text appears once in its object's XML, as the daemon wrote it, just before what it's about.
 12. A description with no help needn't mention it, and its XML has no comment.
 13. Help changes no task, and no reply or signal other than Introspect's reply.
+14. Nothing that one client sends ends the demo, or keeps it from answering the others.
 
 ## Other rules
 ### Messages
@@ -71,3 +72,5 @@
 - Its properties are ChargeLimit (u, writable, at most 100), SavesPower (b, writable) and Model (s, read-only, "Example 13"). Configure passes over any other key than the first two, even Model.
 - It gives help for ChargeLimit and Configure, and for nothing else.
 - A Set or Configure that changes values sends one PropertiesChanged, with just those, in the order declared. It's sent before the reply, and even if the caller wants no reply.
+- It turns lingering off on each socket that it's sent, which a caller that kept a copy will see.
+- MeasureFirmware gives the size that the kernel has, and doesn't ask a file's server for a newer one.

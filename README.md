@@ -52,7 +52,7 @@ dist/example  # Prints "got 80" and "send 36 bytes".
 
 An array of bytes is always the single node `bytes`. A dictionary may have the same key twice. A node takes 32 bytes, the list may reserve as much again, and a large message can have hundreds of millions of nodes, so give `decode` a limit that suits your interface.
 
-**Descriptors.** If you read ahead and queue descriptors, take a message's `descriptor_count` off the queue even when `decode` refuses it, or the next caller will get them. `decode_header` gives that count. If the header is refused too, you can't know it, and have to close the connection. The demo avoids that by reading one message at a time.
+**Descriptors.** If you read ahead and queue descriptors, take a message's `descriptor_count` off the queue even when `decode` refuses it, or the next caller will get them. `decode_header` gives that count. If the header is refused too, you can't know it, and have to close the connection. The demo avoids that by reading one message at a time. A sender decides how long it takes to close its descriptor, as with a socket that lingers, so don't close one on the thread that serves.
 
 **Memory.** A decoded message's texts and byte arrays point into the bytes that you passed, so keep those unchanged until you've finished with it. Each text is also a C string, even the empty signature of a message that gives none. Free each message, list of bytes or text that you're given with its `buswire_drop_…` function. The library keeps no state, and never changes a service, so any thread may call it, if it has `buswire_stet_deepest_stack` bytes of stack free (under 300 KiB). With less, such as 128 KiB, a sender can abort the process by a deeply nested message, unless the call is inside `buswire_TRY`.
 
@@ -91,6 +91,8 @@ hosts/c/power.c is a small power service that joins a real bus, takes descriptor
 cc -O2 -iquote dist/c hosts/c/power.c dist/c/libbuswire.a -pthread -o dist/power
 hosts/c/demo.sh dist/power
 ```
+**Its descriptors** are each closed on a thread of their own, and it waits at most a millisecond for those of one message. A socket's lingering is cut short, so any number of those may be sent. A close that can't be interrupted, such as that of a pipe which its sender keeps locked, holds a thread until it ends, but no descriptor. The only limit is the system's on threads, such as systemd's `TasksMax`. At that limit the demo closes descriptors on its main thread, where one more close of that kind does keep other callers waiting.
+
 test/hosts.sh builds and runs that and the C tests, which also need libdbus and expat. It prints timings too. On the machine that this was written on, a call of 216 bytes takes about 0.3 µs to decode or encode, and a 64 MiB dictionary of 17 million values takes about a second to decode.
 
 ## What's proved
@@ -137,4 +139,4 @@ The proofs are of the Stet source, and count all NaNs as one value. They rely on
 - Which reason and place a refusal gives, and its words.
 - What only C can see: that each text is a C string inside the bytes that you passed, that `decode` keeps a NaN's bits and `encode` doesn't, and that the deepest message fits in `buswire_stet_deepest_stack` bytes of stack.
 - The largest message and arrays, through the built library, and that the work stops where your limit on values is reached. So are descriptions of 200,000 objects or properties, more help than a reply can hold, and threads that share a service.
-- The demo service, which also has to keep answering, and close every descriptor, through 20,000 random, damaged or overlong messages, and to send one error to a waiting caller whose body is refused. Each change to its properties has to send one signal, with just those.
+- The demo service, which also has to keep answering, and close every descriptor, through 20,000 random, damaged or overlong messages, and to send one error to a waiting caller whose body is refused. Each change to its properties has to send one signal, with just those. It has to answer within a second after each of 2,048 descriptors whose close would wait, and keep none of them. A file whose server never answers, as on FUSE, is allowed for but isn't tested.

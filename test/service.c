@@ -124,7 +124,8 @@ static void it_outlives_any_message_that_has_the_size_it_declares(void) {
   }
 
   char byte;
-  CHECK(close(pipe_ends[1]) == 0 && read(pipe_ends[0], &byte, 1) == 0);
+  CHECK(close(pipe_ends[1]) == 0);
+  CHECK_SOON(read(pipe_ends[0], &byte, 1) == 0);
   CHECK(stop_service() == 0);
 }
 

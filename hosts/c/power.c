@@ -3,12 +3,16 @@
 // also ask its access policy about each call's sender, at the top of `carry_out`.
 #define _GNU_SOURCE
 #include <err.h>
+#include <fcntl.h>
+#include <pthread.h>
+#include <signal.h>
 #include <stdio.h>
 #include <stdlib.h>
 #include <string.h>
 #include <sys/socket.h>
 #include <sys/stat.h>
 #include <sys/un.h>
+#include <time.h>
 #include <unistd.h>
 #include "buswire.h"
 
@@ -38,10 +42,72 @@ static bool equals(buswire_Bytes bytes, const char *string) {
 
 static uint32_t next_serial(void) { return last_serial = last_serial % UINT32_MAX + 1; }
 
+// ---- Waits ----
+
+// While it waits for one client's sake, it answers no other.
+enum { LONGEST_WAIT_NS = 1000000 };
+
+static void do_nothing(int signal_number) { (void)signal_number; }
+
+static void allow_interruptions(void) {
+  sigaction(SIGRTMIN, &(struct sigaction){.sa_handler = do_nothing}, NULL);
+  sigset_t signals;
+  sigemptyset(&signals);
+  sigaddset(&signals, SIGRTMIN);
+  pthread_sigmask(SIG_UNBLOCK, &signals, NULL);
+}
+
+// Cuts this thread's waits short until the timer is deleted. Returns false if there's no timer to be had.
+static bool start_interrupting(timer_t *timer) {
+  struct sigevent event = {.sigev_notify = SIGEV_THREAD_ID, .sigev_signo = SIGRTMIN, ._sigev_un._tid = gettid()};
+  if (timer_create(CLOCK_MONOTONIC, &event, timer) < 0) return false;
+  struct timespec period = {.tv_nsec = LONGEST_WAIT_NS};
+  timer_settime(*timer, 0, &(struct itimerspec){period, period}, NULL);
+  return true;
+}
+
+// ---- The log ----
+
 static void log_refusal(buswire_Refusal refusal) {
   buswire_Text why = buswire_Refusal_describe(&refusal);
   warnx("refused: %.*s", (int)why.size, why.data);
   buswire_drop_Text(&why);
+}
+
+// ---- Descriptors ----
+
+// A descriptor's sender decides how long closing it takes. It may be a socket that lingers, one with
+// such a socket in its queue, a pipe that the sender keeps locked, or a file of its own file system.
+static void *close_descriptor(void *number) {
+  int descriptor = (int)(intptr_t)number;
+  timer_t timer;
+  bool has_timer = start_interrupting(&timer);
+
+  // The last close may be the bus's, and nobody is answered while that waits.
+  setsockopt(descriptor, SOL_SOCKET, SO_LINGER, &(struct linger){0}, sizeof(struct linger));
+  close(descriptor);
+  if (has_timer) timer_delete(timer);
+  return NULL;
+}
+
+// Not every close can be interrupted, so each gets a thread, which is left behind if it's slow.
+static void close_descriptors(const Descriptors *descriptors) {
+  if (descriptors->count == 0) return;
+  struct timespec deadline;
+  clock_gettime(CLOCK_MONOTONIC, &deadline);
+  deadline.tv_sec += (deadline.tv_nsec + LONGEST_WAIT_NS) / 1000000000;
+  deadline.tv_nsec = (deadline.tv_nsec + LONGEST_WAIT_NS) % 1000000000;
+
+  pthread_attr_t small;
+  pthread_attr_init(&small);
+  pthread_attr_setstacksize(&small, 1 << 17);
+  for (uint32_t i = 0; i < descriptors->count; i++) {
+    void *number = (void *)(intptr_t)descriptors->items[i];
+    pthread_t closer;
+    if (pthread_create(&closer, &small, close_descriptor, number) != 0) close_descriptor(number);
+    else if (pthread_clockjoin_np(closer, NULL, CLOCK_MONOTONIC, &deadline) != 0) pthread_detach(closer);
+  }
+  pthread_attr_destroy(&small);
 }
 
 // ---- The description ----
@@ -277,10 +343,12 @@ static void configure(const buswire_Header *call, buswire_ValueList values) {
   else refuse_setting(call);
 }
 
-// MeasureFirmware(h) -> x
+// MeasureFirmware(h) -> x. It takes the size that the kernel has, since fstat would wait for the
+// file's server, which may be the caller.
 static void measure_firmware(const buswire_Header *call, int file) {
-  struct stat status;
-  if (fstat(file, &status) == 0) reply_result(call, MEASURE_FIRMWARE, VALUES(VALUE(int64, status.st_size)));
+  struct statx status;
+  bool is_measured = statx(file, "", AT_EMPTY_PATH | AT_STATX_DONT_SYNC, STATX_SIZE, &status) == 0;
+  if (is_measured) reply_result(call, MEASURE_FIRMWARE, VALUES(VALUE(int64, (int64_t)status.stx_size)));
   else reply_error(call, "org.freedesktop.DBus.Error.IOError", "That file can't be measured.");
 }
 
@@ -381,12 +449,13 @@ static bool serve(void) {
     skip_message(prefix, &descriptors);
   }
 
-  for (uint32_t i = 0; i < descriptors.count; i++) close(descriptors.items[i]);
+  close_descriptors(&descriptors);
   return true;
 }
 
 int main(int argc, char **argv) {
   if (argc != 2) errx(2, "usage: power BUS_SOCKET");
+  allow_interruptions();
   describe_service();
   join_bus(argv[1]);
   while (serve()) {}
