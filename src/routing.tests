@@ -1,3 +1,4 @@
+import ./answers { Envelope, encode_changes, encode_properties }
 import ./decoder { decode }
 import ./descriptions { interface, method, object, position, power, property }
 import ./encoder { encode }
@@ -176,6 +177,61 @@ test "Set needs a writable property, and then exactly its type" {
   expect error(demo(), set(power_name, "ChargeLimit", "i", [:int32(80)])) == "InvalidArgs"
   expect error(demo(), set(power_name, "ChargeLimit", "v", [variant("u", 1), :uint32(80)]))
     == "InvalidArgs"
+}
+
+fn with_properties(take properties: List<Property>) -> Service {
+  Service([object("/a", [interface("a.B", [method("M", "v")], properties: properties)])])
+}
+
+// The value is bare, and `letters` is its type.
+fn set_at_a(name: [u8], letters: [u8], value: [Value]) -> Message {
+  var message = set("a.B", name, letters, value)
+  message.header.path = "/a"
+  message
+}
+
+fn in_variants(count: u32, letters: [u8], core: Value) -> List<Value> {
+  var values = List<Value>()
+  for left in reverse 2..=count { values.push(variant("v", left)) }
+  values + [variant(letters, 1), core]
+}
+
+test "Set takes the deepest value that GetAll and PropertiesChanged can carry" {
+  service = with_properties([property("V", "v", is_writable: true)])
+  value = each(in_variants(61, "u", :uint32(1)), in_variants(60, "ay", :bytes("")))
+  message = set_at_a("V", "v", value)
+  expect task(service, message) == :set(Assignment { property: position(0, 0, 0), value })
+
+  at = InterfacePosition { object: 0, interface: 0 }
+  _ = encode_properties(service, message.header, at, Envelope { serial: 2 }, value)
+  _ = encode_changes(service, :little, at, [0], Envelope { serial: 2 }, value)
+}
+
+test "Set refuses a value that's any deeper" {
+  value = each(
+    in_variants(62, "u", :uint32(1)),
+    in_variants(63, "u", :uint32(1)),
+    in_variants(61, "ay", :bytes("")),
+  )
+
+  service = with_properties([property("V", "v", is_writable: true)])
+  expect error(service, set_at_a("V", "v", value)) == "LimitsExceeded"
+}
+
+test "Set takes a descriptor that was supplied" {
+  value = in_variants(1, "h", :descriptor(0))
+  var message = set_at_a("V", "v", value)
+  message.header.descriptor_count = 1
+  expect task(with_properties([property("V", "v", is_writable: true)]), message)
+    == :set(Assignment { property: position(0, 0, 0), value })
+}
+
+test "that limit comes after Set's other errors, and isn't for a method's arguments" {
+  service = with_properties([property("V", "v"), property("Y", "ay", is_writable: true)])
+  value = in_variants(62, "u", :uint32(1))
+  expect error(service, set_at_a("V", "v", value)) == "PropertyReadOnly"
+  expect error(service, set_at_a("Y", "v", value)) == "InvalidArgs"
+  expect task(service, call("/a", "a.B", "M", "v", value)) == :run(position(0, 0, 0))
 }
 
 fn two_fans(left_help: Str) -> Service {

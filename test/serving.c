@@ -181,6 +181,71 @@ static void the_limits_on_size_are_for_the_finished_message(void) {
   free(values);
 }
 
+static uint8_t zeros[buswire_max_array_size];
+
+// Sends a Set through `encode` and `decode`. Returns true for the task, and false for LimitsExceeded.
+static bool is_set(const buswire_Service *service, buswire_ByteOrder order, buswire_Bytes path, buswire_Bytes name,
+                   buswire_Bytes signature, buswire_ValueSlice value) {
+  buswire_Header header = call_of(path, TEXT("Set")).header;
+  header.order = order;
+  header.signature = TEXT("ssv");
+  buswire_Value *values = malloc((3 + value.size) * sizeof *values);
+  CHECK(values);
+  values[0] = VALUE(string, TEXT(""));
+  values[1] = VALUE(string, name);
+  values[2] = VALUE(variant, {signature, (uint32_t)value.size});
+  memcpy(values + 3, value.data, value.size * sizeof *values);
+  buswire_U8List bytes = must_encode(header, values, 3 + value.size);
+  free(values);
+
+  buswire_Message call = must_decode(bytes);
+  buswire_Route route = must_route(service, call);
+  bool is_task = route.kind == buswire_Route_task;
+  if (is_task) {
+    CHECK(route.task.kind == buswire_Task_set && route.task.set.value.size == value.size);
+  } else {
+    buswire_HeaderOrRefusal error = buswire_decode_header(bytes_of(route.reply), 0, 1);
+    CHECK(error.kind == buswire_HeaderOrRefusal_ok);
+    CHECK(same_bytes(error.ok.error_name.value, TEXT("org.freedesktop.DBus.Error.LimitsExceeded")));
+  }
+  buswire_drop_Route(&route);
+  buswire_drop_Message(&call);
+  buswire_drop_U8List(&bytes);
+  return is_task;
+}
+
+static buswire_U8ListOrRefusal get_all(const buswire_Service *service, buswire_ValueSlice values) {
+  buswire_Header call = call_of(TEXT("/"), TEXT("GetAll")).header;
+  return buswire_encode_properties(service, &call, &first_interface, &envelope, values);
+}
+
+static buswire_U8ListOrRefusal first_changed(const buswire_Service *service, buswire_ValueSlice value) {
+  return buswire_encode_changes(service, buswire_ByteOrder_little, &first_interface, (buswire_IntSlice){(int64_t[]){0}, 1},
+                                &envelope, value);
+}
+
+#define ZEROS(count) ((buswire_ValueSlice){&VALUE(bytes, {zeros, count}), 1})
+
+static void set_takes_the_most_bytes_that_get_all_can_carry_alone(void) {
+  buswire_Property properties[] = {{.name = NAME("Y"), .signature = NAME("ay"), .is_writable = true},
+                                   {.name = NAME("Z"), .signature = NAME("ay"), .is_writable = true}};
+  buswire_Service service = with_properties(properties, 1);
+  buswire_ByteOrder orders[] = {buswire_ByteOrder_little, buswire_ByteOrder_big};
+  for (size_t i = 0; i < COUNT(orders); i++) {
+    CHECK(is_set(&service, orders[i], TEXT("/"), TEXT("Y"), TEXT("ay"), ZEROS(67108848)));
+    CHECK(!is_set(&service, orders[i], TEXT("/"), TEXT("Y"), TEXT("ay"), ZEROS(67108849)));
+  }
+  CHECK(size_of(get_all(&service, ZEROS(67108848))) && size_of(first_changed(&service, ZEROS(67108848))));
+  buswire_drop_Service(&service);
+
+  service = with_properties(properties, 2);
+  buswire_Value both[] = {VALUE(bytes, {zeros, 40 << 20}), VALUE(bytes, {zeros, 40 << 20})};
+  CHECK(is_set(&service, orders[0], TEXT("/"), TEXT("Y"), TEXT("ay"), ZEROS(40 << 20)));
+  CHECK(is_set(&service, orders[0], TEXT("/"), TEXT("Z"), TEXT("ay"), ZEROS(40 << 20)));
+  CHECK(is_refused(get_all(&service, (buswire_ValueSlice){both, 2}), buswire_Reason_array_too_long));
+  buswire_drop_Service(&service);
+}
+
 int main(void) {
   bad_text_is_refused_without_stopping();
   threads_share_a_service_that_outlives_its_description();
@@ -188,4 +253,5 @@ int main(void) {
   many_properties();
   the_most_help();
   the_limits_on_size_are_for_the_finished_message();
+  set_takes_the_most_bytes_that_get_all_can_carry_alone();
 }
