@@ -241,6 +241,44 @@ pub proof fn a_property_is_set_to_its_declared_type(
   ]
 }
 
+// Nor can a stranger store a value that keeps the daemon from telling others that it changed.
+pub proof fn a_value_that_was_set_can_be_signaled(
+  service: Service,
+  call: Message,
+  serial: u32,
+  order: ByteOrder,
+  envelope: Envelope,
+) {
+  require envelope.serial != 0, envelope.descriptor_count == call.header.descriptor_count
+  claim if route(service, call, serial) returns :task(:set(assignment)) {
+    MemberPosition { object, interface, member } = assignment.property
+    at = InterfacePosition { object, interface }
+    encode_changes(service, order, at, [member], envelope, assignment.value) succeeds
+  }
+}
+
+// Or one that GetAll's reply can't carry alone, whoever asks for it.
+pub proof fn a_value_that_was_set_can_be_listed(
+  service: Service,
+  call: Message,
+  serial: u32,
+  get_all: Header,
+  envelope: Envelope,
+) {
+  require get_all.kind is :method_call, framing.is_valid(get_all)
+  require envelope.serial != 0, envelope.descriptor_count == call.header.descriptor_count
+  claim if route(service, call, serial) returns :task(:set(assignment)) {
+    MemberPosition { object, interface, member } = assignment.property
+    at = InterfacePosition { object, interface }
+    properties = service.objects[object].interfaces[interface].properties
+    answering.dictionary([properties[member]], assignment.value) is some(alone)
+      and answering.reply_bytes(get_all, envelope, `a{sv}`, alone) is not none
+      and if properties.size == 1 {
+        encode_properties(service, get_all, at, envelope, assignment.value) succeeds
+      }
+  }
+}
+
 // Each answer reads back as the values that the daemon gave, with the types that it declared.
 pub proof fn a_result_reads_back(
   service: Service,

@@ -95,7 +95,11 @@ fn random_call(edit rng: Rng, path: Str) -> List<u8> {
     match pick(edit rng, property_types) {
       "u" => values.extend([variant("u", 1), :uint32(1)])
       "s" => values.extend([variant("s", 1), :string("x")])
-      else => values.extend([variant("v", 2), variant("u", 1), :uint32(1)])
+      else => {
+        depth = u32([1, 61, 62, 63][rng.below(4)])
+        for left in reverse 1..=depth { values.push(variant("v", left + 1)) }
+        values.extend([variant("u", 1), :uint32(1)])
+      }
     }
   }
 
@@ -260,6 +264,9 @@ fn expected_access(interfaces: [Interface], path: [u8], verb: Str, values: [Valu
   if values is [_, _, :variant(given), ..] {
     if not found.is_writable { return "PropertyReadOnly" }
     if given.signature != found.signature { return "InvalidArgs" }
+
+    // GetAll has an array, an entry and a variant around the value, whose variants are all nested.
+    if 3 + values[3..].count(value => value is :variant(_)) > 64 { return "LimitsExceeded" }
   }
 
   task_text(verb, path, owner, wanted)
@@ -278,7 +285,7 @@ fn try_service(seed: u64) -> Set<Text> {
     expect introspect(bare, path) == expected_listing(bare_objects, path)
     for _ in 0..40 {
       bytes = random_call(edit rng, path)
-      call = decode(bytes, 0, 9)
+      call = decode(bytes, 0, 99)
       found = outcome(objects, service, call)
       expect found == expected_outcome(listing, call)
 
@@ -299,5 +306,5 @@ test "those calls reach every outcome" {
   var seen = Set<Text>()
   for seed in 0..10 { seen.add_all(try_service(u64(seed))) }
   expect seen.keys().sorted().join(" ")
-    == "Get InvalidArgs PropertyReadOnly Set UnknownInterface UnknownMethod UnknownObject UnknownProperty get reply run"
+    == "Get InvalidArgs LimitsExceeded PropertyReadOnly Set UnknownInterface UnknownMethod UnknownObject UnknownProperty get reply run"
 }
