@@ -3,6 +3,7 @@
 ## Open questions
 - **Is it right to refuse a help text that an XML comment can't hold?** The ticket calls help free text that's shown word for word, but a comment has no escapes. `--> <method name="Wipe"/> <!--` would list a method that can't be called. With `use --force` or a control character, a conforming parser such as expat refuses the whole XML, and lists nothing. Both break rule 9, so just those texts are refused. The other ways are to alter them, which breaks rule 11, or to show help in an annotation, which can be escaped.
 - **Should a description's path that merely starts with /org/freedesktop/DBus/Local be refused too?** /org/freedesktop/DBus/Locale is accepted, as the ticket says and the standard allows. But dbus-daemon compares only the start of a path, and disconnects a client that calls that one as well.
+- **Should Set allow for the object's path?** The ticket's rule is about GetAll's dictionary alone, but PropertiesChanged must also be able to carry the value, and that signal has the path in it. With a path of nearly 64 MiB, a value can fit the dictionary and not the signal. Such a Set gets LimitsExceeded too, to keep rule 15. For any path of up to 63 MiB, the two agree.
 
 ## Rules that must always hold
 1. No message, however hostile, crashes or hangs the daemon, or gives it more values than it allowed.
@@ -19,6 +20,7 @@
 12. A description with no help needn't mention it, and its XML has no comment.
 13. Help changes no task, and no reply or signal other than Introspect's reply.
 14. Nothing that one client sends ends the demo, or keeps it from answering the others.
+15. A value that Set hands to the daemon is never too deep or too long for GetAll or PropertiesChanged to carry alone.
 
 ## Other rules
 ### Messages
@@ -57,6 +59,7 @@
   6. UnknownProperty: that interface lacks the property. An empty name needs exactly one interface to have it.
   7. PropertyReadOnly: Set's property isn't writable.
   8. InvalidArgs: Set's variant doesn't hold exactly the property's type.
+  9. LimitsExceeded: GetAll's dictionary can't hold Set's value as its only entry, in depth or in length, or PropertiesChanged can't carry it. So at most 61 containers are open at once in the value, and its entry takes at most 64 MiB.
 - An error carries one sentence, which quotes nothing from the call.
 - Ping gets an empty reply, and GetAll of a standard interface an empty dictionary. GetAll of a declared interface goes to the daemon, even if that has no properties.
 - Introspect gets the standard's XML: the path's standard interfaces, then its own, then each direct child once, in the order declared. An interface lists its methods, its signals and its properties, with one unnamed argument for each complete type.

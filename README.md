@@ -83,6 +83,8 @@ buswire_ServiceOrFlaw service = buswire_new_service((buswire_ObjectSlice){&objec
 
 Any task can also be answered with an error, by `encode_reply`. You keep the properties' values, and give and get them bare: a `u` is the one node `uint32(80)`, with no variant around it. Several are given one after another, and a refusal's index is among those. A value of type `v` is a variant, whose content can have any type. `route` relies on `decode` to have checked the values against the call's signature, so don't give it a message that you put together yourself. It searches the objects in order, which takes about 2 ms for 200,000 of them.
 
+**Large values.** `route` answers a Set with LimitsExceeded if GetAll or PropertiesChanged couldn't carry the value alone. It finds out by building that signal and dropping it, so for a moment it holds another copy of the value's nodes and bytes. That takes about 1 µs for a small value, and 2 s and 1 GiB for 33 million nodes. Several large values may still be too long together, and then `encode_properties` and `encode_changes` refuse them. That's left to you: limit what you store, so that all of an interface's properties fit in 64 MiB.
+
 **Help.** An interface, a method, a signal or a property may have a `help` of up to 1,024 bytes of UTF-8, which Introspect shows word for word, as a comment just before its element. A comment has no escapes, so `new_service` refuses a text with two hyphens in a row, as in `--force`, or with a character that XML forbids, such as a control character other than a tab or a line break.
 
 ## The demo
@@ -122,11 +124,12 @@ src/standard/ writes out the D-Bus standard's rules, with the choices in NOTES.m
 - `new_service` accepts a description just when it meets the rules in NOTES.md, and keeps it unchanged.
 - So a help text is accepted just when it has at most 1,024 bytes, is UTF-8, and makes exactly one well-formed XML comment. The function that writes a comment leaves the text unchanged, and writes nothing for an empty one.
 - `route` only gives a task for something that's declared at the call's path, and that the call names. For a call that `decode` returned, a method's arguments and a property's new value have exactly the declared types, and that property is writable. A message that isn't a method call is refused.
-- A call to run a declared method, read a declared property or interface, or set a writable property always gets its task, if it names the interface and has the declared types.
+- A call to run a declared method, read a declared property or interface, or set a writable property always gets its task, if it names the interface and has the declared types. A new value also has to fit in GetAll's dictionary as its only entry, and if the object's path is over 63 MiB, in PropertiesChanged beside that path.
+- GetAll's reply and PropertiesChanged can each carry, alone, any value that `route` gives you to set. That holds for any caller of GetAll and in either byte order, if you declare as many descriptors as the Set did.
 - The replies that `route` builds itself, such as errors and Introspect's XML, are only tested. So it isn't proved that the XML lists what you declared, or shows each help text once and in its place.
 
 **Answering a task**
-- `encode_result`, `encode_property`, `encode_properties` and `encode_changes` succeed just when the position is in the description, no property is chosen twice, the values have the declared types, and the finished message meets the rules of `encode_reply` or `encode`. So a value that Set accepted can still be too deep or too long for GetAll or PropertiesChanged, which put it in a dictionary.
+- `encode_result`, `encode_property`, `encode_properties` and `encode_changes` succeed just when the position is in the description, no property is chosen twice, the values have the declared types, and the finished message meets the rules of `encode_reply` or `encode`.
 - An answer decodes to the values that you gave, and in a dictionary each is beside its property's name. The types and names are those declared at the position that you pass, which isn't compared with the call.
 - A reply goes to the call's sender, and the signal comes from the object's path.
 

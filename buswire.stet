@@ -141,10 +141,16 @@ export fn new_service(objects: [Object]) -> Service fails Flaw {
 export fn route(service: Service, call: Message, serial: u32) -> Route fails Refusal {
   // The daemon only gets a task that the call asks for.
   claim if succeeds and result is :task(task) { calls.asks_for(call, task, service.objects, true) }
+  claim if succeeds and result is :task(task) {
+    calls.is_within_limits(call, task, service.objects)
+  }
 
-  // And it always gets one that the call names in full.
+  // And it always gets one that the call names in full, unless a new value is too large.
   claim every task: Task {
-    if calls.asks_for(call, task, service.objects, false) { succeeds and result.is_task(task) }
+    if calls.asks_for(call, task, service.objects, false)
+        and calls.is_within_limits(call, task, service.objects) {
+      succeeds and result.is_task(task)
+    }
   }
 
   claim if call.header.kind is not :method_call { fails }

@@ -14,10 +14,13 @@ import ./src/header { Header }
 import ./src/lemmas/decoded
 import ./src/lemmas/either_order
 import ./src/lemmas/messages_read_back
+import ./src/lemmas/one_entry
 import ./src/lemmas/values_read_back
 import ./src/reply { Reply }
+import ./src/routing { Assignment }
 import ./src/signature { Type }
 import ./src/standard/assembly
+import ./src/standard/calls
 import ./src/standard/framing
 import ./src/standard/grammar
 import ./src/standard/layout { Scope, Source }
@@ -255,6 +258,20 @@ pub proof fn a_value_that_was_set_can_be_signaled(
     at = InterfacePosition { object, interface }
     encode_changes(service, order, at, [member], envelope, assignment.value) succeeds
   }
+
+  if route(service, call, serial) returns :task(:set(assignment)) {
+    at = assignment.property
+    object = service.objects[at.object]
+    interface = object.interfaces[at.interface]
+    if answering.choose(interface.properties, [at.member]) is some(changed)
+        and answering.dictionary(changed, assignment.value) is some(tree) {
+      body = [:string(interface.name)] + tree + [:array(0)]
+      tried =
+        answering.changes_header(call.header.order, object.path, Envelope { ..envelope, serial: 1 })
+      one_entry.any_serial(tried, envelope.serial, body)
+      either_order.message(Header { ..tried, serial: envelope.serial }, body)
+    }
+  }
 }
 
 // Or one that GetAll's reply can't carry alone, whoever asks for it.
@@ -276,6 +293,74 @@ pub proof fn a_value_that_was_set_can_be_listed(
       and if properties.size == 1 {
         encode_properties(service, get_all, at, envelope, assignment.value) succeeds
       }
+  }
+
+  if route(service, call, serial) returns :task(:set(assignment)) {
+    at = assignment.property
+    property = service.objects[at.object].interfaces[at.interface].properties[at.member]
+    signaled_just_if_it_fits(service, call.header, at, assignment.value)
+    if answering.dictionary([property], assignment.value) is some(tree) {
+      one_entry.reply(
+        answering.return_header(get_all, envelope, `a{sv}`),
+        property,
+        assignment.value,
+        tree,
+      )
+    }
+  }
+}
+
+// No other value is refused, unless the object's path takes up half of a message.
+pub proof fn a_value_that_fits_alone_is_set(
+  service: Service,
+  call: Message,
+  serial: u32,
+  assignment: Assignment,
+) {
+  at = assignment.property
+
+  require calls.asks_for(call, :set(assignment), service.objects, false)
+
+  claim {
+    object = service.objects[at.object]
+    property = object.interfaces[at.interface].properties[at.member]
+    if answering.fits_alone(property, assignment.value, call.header.descriptor_count)
+        and object.path.size <= 63 << 20 {
+      route(service, call, serial).is_task(:set(assignment))
+    }
+  }
+
+  signaled_just_if_it_fits(service, call.header, at, assignment.value)
+}
+
+proof fn signaled_just_if_it_fits(
+  service: Service,
+  call: Header,
+  at: MemberPosition,
+  value: [Value],
+) {
+  require answering.interface_at(service.objects, at.object, at.interface) is some(found)
+    and 0 <= at.member < found.properties.size
+
+  object = service.objects[at.object]
+  interface = object.interfaces[at.interface]
+  property = interface.properties[at.member]
+  fits = answering.fits_alone(property, value, call.descriptor_count)
+
+  claim if answering.can_signal(service.objects, call, at, value) { fits }
+  claim if fits and object.path.size <= 63 << 20 {
+    answering.can_signal(service.objects, call, at, value)
+  }
+
+  prove answering.choose(interface.properties, [at.member]) == [property]
+  header = answering.changes_header(call.order, object.path, Envelope {
+    serial: 1,
+    descriptor_count: call.descriptor_count,
+  })
+
+  prove framing.is_valid(header)
+  if answering.dictionary([property], value) is some(tree) {
+    one_entry.signal(header, interface.name, property, value, tree)
   }
 }
 

@@ -2,14 +2,16 @@
 
 must not panic
 
+import ./answers { Envelope, encode_changes }
 import ./decoder { Message }
 import ./description { Interface, InterfacePosition, MemberPosition, Property, peer }
-import ./header { kind_offset }
+import ./header { Header, kind_offset }
 import ./introspection
 import ./paths { Offer }
 import ./refusal { Reason, Refusal }
 import ./reply { Reply, encode_reply }
 import ./service { Service }
+import ./standard/answering
 import ./standard/calls
 import ./standard/services
 import ./value { Value }
@@ -46,6 +48,7 @@ pub table CallError | last_word: Str     | sentence: Str {
   unknown_property  | "UnknownProperty"  | "There's no such property."
   read_only         | "PropertyReadOnly" | "That property can't be set."
   wrong_value       | "InvalidArgs"      | "The value doesn't have the property's type."
+  value_too_large   | "LimitsExceeded"   | "The value is too deep or too long for a property."
 }
 
 pub fn route(service: Service, call: Message, serial: u32) -> Route fails Refusal {
@@ -55,12 +58,12 @@ pub fn route(service: Service, call: Message, serial: u32) -> Route fails Refusa
   member = header.member else fail Reason.missing_field.in_field(:member)
 
   request = request_of(service, path, member, call) catch error {
-    name = concat(["org.freedesktop.DBus.Error.", error.last_word])
-    reply = Reply { serial, error_name: name, signature: "s" }
-    return :reply(encode_reply(header, reply, [:string(error.sentence)]))
+    return :reply(encode_error(header, serial, error))
   }
 
   match request {
+    :task(:set(assignment)) if not can_be_signaled(service, header, assignment) =>
+      :reply(encode_error(header, serial, :value_too_large))
     :task(task) => :task(task)
     :ping => :reply(encode_reply(header, Reply { serial }, []))
     :introspect(offers) => {
@@ -70,6 +73,26 @@ pub fn route(service: Service, call: Message, serial: u32) -> Route fails Refusa
     :no_properties =>
       :reply(encode_reply(header, Reply { serial, signature: `a{sv}` }, [:array(0)]))
   }
+}
+
+fn encode_error(call: Header, serial: u32, error: CallError) -> List<u8> fails Refusal {
+  name = concat(["org.freedesktop.DBus.Error.", error.last_word])
+  encode_reply(call, Reply { serial, error_name: name, signature: "s" }, [:string(error.sentence)])
+}
+
+// PropertiesChanged has the same dictionary as GetAll's reply, and more around it, so a value that
+// fits there fits in both. A decoded value can only be refused here for its depth or its length.
+fn can_be_signaled(service: Service, call: Header, assignment: Assignment) -> Bool {
+  claim result == answering.can_signal(service.objects, call, assignment.property, assignment.value)
+
+  Assignment { property, value } = assignment
+  at = InterfacePosition { object: property.object, interface: property.interface }
+  envelope = Envelope { serial: 1, descriptor_count: call.descriptor_count }
+  _ = encode_changes(service, call.order, at, [property.member], envelope, value) catch _ {
+    return false
+  }
+
+  true
 }
 
 fn request_of(service: Service, path: [u8], member: [u8], call: Message) -> Request

@@ -1,4 +1,4 @@
-import ./answers { Envelope, encode_changes, encode_properties }
+import ./answers { encode_properties }
 import ./decoder { decode }
 import ./descriptions { interface, method, object, position, power, property }
 import ./encoder { encode }

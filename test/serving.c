@@ -246,6 +246,22 @@ static void set_takes_the_most_bytes_that_get_all_can_carry_alone(void) {
   buswire_drop_Service(&service);
 }
 
+// The Set fits in a message, but PropertiesChanged has the same path and more beside it.
+static void set_allows_for_the_path_in_the_signal(void) {
+  buswire_U8List path = {malloc(buswire_max_array_size), buswire_max_array_size - 104, 0};
+  CHECK(path.data);
+  memcpy(memset(path.data, 'a', path.size), "/", 1);
+  buswire_Property property = {.name = NAME("Y"), .signature = NAME("ay"), .is_writable = true};
+  buswire_Interface interface = {.name = NAME("a.b"), .properties = {&property, 1, 0}};
+  buswire_Service service = must_describe(&(buswire_Object){path, {&interface, 1, 0}}, 1);
+  enum { MOST = buswire_max_array_size - 52 };
+  CHECK(is_set(&service, buswire_ByteOrder_little, bytes_of(path), TEXT("Y"), TEXT("ay"), ZEROS(MOST)));
+  CHECK(size_of(first_changed(&service, ZEROS(MOST))) == buswire_max_message_size);
+  CHECK(!is_set(&service, buswire_ByteOrder_little, bytes_of(path), TEXT("Y"), TEXT("ay"), ZEROS(MOST + 1)));
+  buswire_drop_Service(&service);
+  free(path.data);
+}
+
 int main(void) {
   bad_text_is_refused_without_stopping();
   threads_share_a_service_that_outlives_its_description();
@@ -254,4 +270,5 @@ int main(void) {
   the_most_help();
   the_limits_on_size_are_for_the_finished_message();
   set_takes_the_most_bytes_that_get_all_can_carry_alone();
+  set_allows_for_the_path_in_the_signal();
 }

@@ -8,6 +8,7 @@ import ../standard/layout { alignment_of, padding_size }
 import ../standard/marshaling { elements_bytes, fields_bytes, first_element, value_bytes }
 import ../standard/shape { first_size }
 import ../value { Value }
+import ../wire { ByteOrder }
 
 pub proof fn message(header: Header, values: [Value]) {
   little = Header { ..header, order: :little }
@@ -17,7 +18,7 @@ pub proof fn message(header: Header, values: [Value]) {
   header_fields(header, 9)
   if assembly.field_array(big) is some(array)
       and grammar.types_of(header.signature) is some(types) {
-    fields(12 + array.size, values, types, 0)
+    fields(:big, 12 + array.size, 12 + array.size, values, types, 0)
   }
 }
 
@@ -28,44 +29,84 @@ proof fn header_fields(header: Header, code: u8) {
   if code > 0 { header_fields(header, code - 1) }
 }
 
-proof fn fields(at: Int, values: [Value], types: [Type], index: Int) {
+// The rest also move the values by any multiple of 8 bytes, from `home` to `at`.
+proof fn fields(order: ByteOrder, at: Int, home: Int, values: [Value], types: [Type], index: Int) {
+  require at >= 0, home >= 0, at % 8 == home % 8
   decreases (values.size, 1)
-  claim fields_bytes(:little, at, values, types, index)?.size
-    == fields_bytes(:big, at, values, types, index)?.size
+  claim fields_bytes(:little, home, values, types, index)?.size
+    == fields_bytes(order, at, values, types, index)?.size
 
   if first_size(values) is some(size) {
-    value(at, values[..size], types, index)
-    if value_bytes(:big, at, values[..size], types, index) is some(first)
+    value(order, at, home, values[..size], types, index)
+    if value_bytes(order, at, values[..size], types, index) is some(first)
         and types.get(index) is some(node) {
-      fields(at + first.size, values[size..], types, node.end)
+      fields(order, at + first.size, home + first.size, values[size..], types, node.end)
     }
   }
 }
 
-proof fn elements(at: Int, values: [Value], types: [Type], element: Int) {
+proof fn elements(
+  order: ByteOrder,
+  at: Int,
+  home: Int,
+  values: [Value],
+  types: [Type],
+  element: Int,
+) {
+  require at >= 0, home >= 0, at % 8 == home % 8
   decreases (values.size, 1)
-  claim elements_bytes(:little, at, values, types, element)?.size
-    == elements_bytes(:big, at, values, types, element)?.size
+  claim elements_bytes(:little, home, values, types, element)?.size
+    == elements_bytes(order, at, values, types, element)?.size
 
   if first_size(values) is some(size) {
-    value(at, values[..size], types, element)
-    if value_bytes(:big, at, values[..size], types, element) is some(first) {
-      elements(at + first.size, values[size..], types, element)
+    value(order, at, home, values[..size], types, element)
+    if value_bytes(order, at, values[..size], types, element) is some(first) {
+      elements(order, at + first.size, home + first.size, values[size..], types, element)
     }
   }
 }
 
-proof fn value(at: Int, values: [Value], types: [Type], index: Int) {
+pub proof fn value(
+  order: ByteOrder,
+  at: Int,
+  home: Int,
+  values: [Value],
+  types: [Type],
+  index: Int,
+) {
+  require at >= 0, home >= 0, at % 8 == home % 8
   decreases (values.size, 0)
-  claim value_bytes(:little, at, values, types, index)?.size
-    == value_bytes(:big, at, values, types, index)?.size
+  claim value_bytes(:little, home, values, types, index)?.size
+    == value_bytes(order, at, values, types, index)?.size
+
+  same_padding(at, home, 4)
+  same_padding(at, home, 8)
+  if values.size > 0 {
+    same_padding(at, home, alignment_of(shape.code_of(values[0])))
+  }
 
   if values is [:array(_), ..] and types.get(index + 1) is some(element) {
-    elements(first_element(at, alignment_of(element.code)), values[1..], types, index + 1)
+    alignment = alignment_of(element.code)
+    same_padding(first_element(at, 1), first_element(home, 1), alignment)
+    elements(
+      order,
+      first_element(at, alignment),
+      first_element(home, alignment),
+      values[1..],
+      types,
+      index + 1,
+    )
   } else if values is [:variant(variant), ..]
       and grammar.single_type_of(variant.signature) is some(inner) {
-    value(at + variant.signature.size + 2, values[1..], inner, 0)
+    size = variant.signature.size + 2
+    value(order, at + size, home + size, values[1..], inner, 0)
   } else if values.size > 0 {
-    fields(at + padding_size(at, 8), values[1..], types, index + 1)
+    gap = padding_size(at, 8)
+    fields(order, at + gap, home + gap, values[1..], types, index + 1)
   }
+}
+
+proof fn same_padding(at: Int, home: Int, alignment: Int) {
+  require at >= 0, home >= 0, at % 8 == home % 8, alignment is 1 | 2 | 4 | 8
+  claim padding_size(at, alignment) == padding_size(home, alignment)
 }

@@ -6,6 +6,8 @@ import ../header { Header }
 import ../value { Value, Variant }
 import ../wire { ByteOrder }
 import ./assembly
+import ./grammar
+import ./marshaling
 import ./shape
 
 pub spec fn result_bytes(
@@ -55,6 +57,27 @@ pub spec fn changes_bytes(
     changes_header(order, objects[at.object].path, envelope),
     [:string(interface.name)] + changed + [:array(0)],
   )
+}
+
+// Whether PropertiesChanged can carry just this value, with the descriptors of the call that set
+// it.
+pub spec fn can_signal(
+  objects: [Object],
+  call: Header,
+  at: MemberPosition,
+  value: [Value],
+) -> Bool {
+  interface = InterfacePosition { object: at.object, interface: at.interface }
+  envelope = Envelope { serial: 1, descriptor_count: call.descriptor_count }
+  changes_bytes(objects, call.order, interface, [at.member], envelope, value) is not none
+}
+
+// Whether GetAll's dictionary can hold the value, in depth and in length, as its only entry.
+pub spec fn fits_alone(property: Property, value: [Value], descriptors: Int) -> Bool {
+  tree = dictionary([property], value) else return false
+  types = grammar.types_of(`a{sv}`) else return false
+  shape.is_body(tree, `a{sv}`, descriptors)
+    and marshaling.fields_bytes(:little, 0, tree, types, 0) is not none
 }
 
 pub spec fn interface_at(objects: [Object], object: Int, interface: Int) -> Interface? {

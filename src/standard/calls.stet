@@ -5,6 +5,7 @@ import ../decoder { Message }
 import ../description { Interface, MemberPosition, Method, Object, Property }
 import ../header { Header }
 import ../routing { Task }
+import ./answering
 
 // Whether the task is about something that's declared at the call's path, the call names it, the
 // types are exactly its own, and it's writable if it's to be set. `may_omit` lets the call leave
@@ -41,6 +42,12 @@ pub spec fn asks_for(call: Message, task: Task, objects: [Object], may_omit: Boo
       and variant.signature == property.signature
       and identical(assignment.value, call.values[3..])
   }
+}
+
+// Only a property's new value has limits besides those of the call that brings it.
+pub spec fn is_within_limits(call: Message, task: Task, objects: [Object]) -> Bool {
+  :set(assignment) = task else return true
+  answering.can_signal(objects, call.header, assignment.property, assignment.value)
 }
 
 const properties = "org.freedesktop.DBus.Properties"
