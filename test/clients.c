@@ -11,13 +11,16 @@ static char *service_path;
 static pid_t service;
 static int nowhere;
 
+enum { CLOSED = -1 };
+
 // The program is killed when this one ends, even by a failed check.
 static pid_t start(char **arguments, int log) {
   pid_t child = fork();
   CHECK(child >= 0);
   if (child > 0) return child;
   CHECK(prctl(PR_SET_PDEATHSIG, SIGKILL) == 0);
-  dup2(log, STDERR_FILENO);
+  if (log == CLOSED) close(STDERR_FILENO);
+  else dup2(log, STDERR_FILENO);
   execvp(arguments[0], arguments);
   _exit(127);
 }
@@ -132,6 +135,28 @@ static void a_lingering_socket_keeps_nobody_waiting(void) {
   CHECK(stop(service));
 }
 
+static void check_that_it_outlives_refusals(int log, int count) {
+  start_service(log);
+  int client = join_bus();
+  for (int round = 0; round < count; round++) {
+    buswire_Header reply = ask(client, call_of(TEXT("Configure"), TEXT("a{sv}")), too_many_values(), TOO_MANY);
+    CHECK(is_error(reply, TEXT("org.freedesktop.DBus.Error.LimitsExceeded")));
+  }
+  check_that_others_are_answered();
+  CHECK(close(client) == 0 && stop(service));
+}
+
+static void it_serves_without_a_log(void) {
+  check_that_it_outlives_refusals(CLOSED, 1);
+
+  int log[2];
+  CHECK(pipe2(log, O_CLOEXEC) == 0);
+  check_that_it_outlives_refusals(log[1], 3000);
+  CHECK(close(log[0]) == 0);
+  check_that_it_outlives_refusals(log[1], 1);
+  CHECK(close(log[1]) == 0);
+}
+
 int main(int argc, char **argv) {
   CHECK(argc == 4);
   alarm(120);
@@ -142,6 +167,7 @@ int main(int argc, char **argv) {
   CHECK(close(join_bus()) == 0);  // The service can't start before the bus has.
 
   a_lingering_socket_keeps_nobody_waiting();
+  it_serves_without_a_log();
 
   CHECK(stop(bus) && unlink("bus") == 0);
 }
