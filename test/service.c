@@ -4,6 +4,7 @@
 #include <endian.h>
 #include <fcntl.h>
 #include <pthread.h>
+#include <sys/mman.h>
 #include <sys/resource.h>
 #include <sys/wait.h>
 #include <unistd.h>
@@ -23,8 +24,8 @@ static void send_with_descriptors(buswire_Bytes bytes, uint32_t count) {
   send_with_copies(connection, bytes, pipe_ends[1], count);
 }
 
-// Returns the serial of its request for a name.
-static uint32_t start_service(void) {
+// Returns the serial of its request for a name. `set_up_log` runs in its process, just before it starts.
+static uint32_t start_service_with(void (*set_up_log)(void)) {
   struct sockaddr_un address = address_of(socket_path);
   unlink(socket_path);
   int listener = socket(AF_UNIX, SOCK_STREAM | SOCK_CLOEXEC, 0);
@@ -32,7 +33,7 @@ static uint32_t start_service(void) {
 
   CHECK((service = fork()) >= 0);
   if (service == 0) {
-    CHECK(freopen("/dev/null", "w", stderr));  // It logs each message that it refuses.
+    set_up_log();
     CHECK(setrlimit(RLIMIT_NOFILE, &(struct rlimit){USUAL_DESCRIPTOR_LIMIT, USUAL_DESCRIPTOR_LIMIT}) == 0);
     execl(service_path, service_path, socket_path, NULL);
     _exit(127);
@@ -50,6 +51,11 @@ static uint32_t start_service(void) {
   CHECK(same_bytes(request.member.value, TEXT("RequestName")));
   return request.serial;
 }
+
+static void log_to(int descriptor) { CHECK(dup2(descriptor, STDERR_FILENO) == STDERR_FILENO); }
+static void log_to_nowhere(void) { log_to(open("/dev/null", O_WRONLY | O_CLOEXEC)); }
+
+static uint32_t start_service(void) { return start_service_with(log_to_nowhere); }
 
 // Ends the bus, and returns the service's exit code.
 static int stop_service(void) {
@@ -257,6 +263,109 @@ static void a_flood_of_descriptors_leaves_room_for_more(void) {
   CHECK(stop_service() == 0);
 }
 
+// Each of these returns the end that isn't the log, and the service keeps it without ever reading it.
+static int log_to_a_pipe(void) {
+  int ends[2];
+  CHECK(pipe(ends) == 0);
+  log_to(ends[1]);
+  return ends[0];
+}
+
+static int log_to_a_socket(void) {
+  int ends[2];
+  CHECK(socketpair(AF_UNIX, SOCK_STREAM, 0, ends) == 0);
+  log_to(ends[1]);
+  return ends[0];
+}
+
+static int log_to_a_terminal(void) {
+  int terminal = posix_openpt(O_RDWR | O_NOCTTY);
+  CHECK(unlockpt(terminal) == 0);
+  log_to(open(ptsname(terminal), O_WRONLY | O_NOCTTY));
+  return terminal;
+}
+
+static enum {
+  CLOSED, ALL_THREE_CLOSED, READ_ONLY, FULL_DISK, FILE_AT_ITS_LIMIT, ABANDONED_PIPE, ABANDONED_SOCKET,
+  ABANDONED_TERMINAL, UNREAD_PIPE, UNREAD_SOCKET, UNREAD_TERMINAL, BROKEN_LOGS
+} broken_log;
+
+static void break_the_log(void) {
+  switch (broken_log) {
+    case CLOSED: close(STDERR_FILENO); break;
+    case ALL_THREE_CLOSED: close_range(STDIN_FILENO, STDERR_FILENO, 0); break;
+    case READ_ONLY: log_to(open("/dev/null", O_RDONLY)); break;
+    case FULL_DISK: log_to(open("/dev/full", O_WRONLY)); break;
+    case FILE_AT_ITS_LIMIT:
+      log_to(memfd_create("log", 0));
+      CHECK(setrlimit(RLIMIT_FSIZE, &(struct rlimit){1000, 1000}) == 0);
+      break;
+    case ABANDONED_PIPE: close(log_to_a_pipe()); break;
+    case ABANDONED_SOCKET: close(log_to_a_socket()); break;
+    case ABANDONED_TERMINAL: close(log_to_a_terminal()); break;
+    case UNREAD_PIPE: log_to_a_pipe(); break;
+    case UNREAD_SOCKET: log_to_a_socket(); break;
+    default: log_to_a_terminal();
+  }
+}
+
+static void no_log_stops_it_from_serving_or_from_exiting(void) {
+  for (broken_log = 0; broken_log < BROKEN_LOGS; broken_log++) {
+    start_service_with(break_the_log);
+    for (int round = 0; round < 3000; round++) {
+      send_random_message();
+      check_that_it_answers();
+    }
+
+    // No line went to a caller's descriptor that took the log's number.
+    char byte;
+    CHECK(read(pipe_ends[0], &byte, 1) < 0);
+    send_bytes(connection, TEXT("This is no message."));
+    CHECK(stop_service() == 1);
+  }
+}
+
+static int log_ends[2];
+static void log_to_this_test(void) { log_to(log_ends[1]); }
+
+static void check_that_it_logs_each_refusal(void) {
+  static Draft draft;
+  for (int round = 0; round < 1000; round++) {
+    write_random_message(&draft);
+    buswire_Bytes bytes = {draft.bytes, draft.size};
+    send_with_descriptors(bytes, draft.descriptors);
+    check_that_it_answers();
+
+    char expected[256] = "", logged[256] = "";
+    buswire_MessageOrRefusal message = buswire_decode(bytes, draft.descriptors, 1024);
+    if (message.kind == buswire_MessageOrRefusal_ok) {
+      buswire_drop_Message(&message.ok);
+    } else {
+      buswire_Text why = buswire_Refusal_describe(&message.failed);
+      snprintf(expected, sizeof expected, "%s: refused: %.*s\n", basename(service_path), (int)why.size, why.data);
+      buswire_drop_Text(&why);
+    }
+    CHECK(read(log_ends[0], logged, sizeof logged - 1) != 0 && strcmp(logged, expected) == 0);
+  }
+}
+
+static void a_log_gets_every_line_whenever_it_is_read(void) {
+  CHECK(pipe2(log_ends, O_CLOEXEC) == 0 && fcntl(log_ends[0], F_SETFL, O_NONBLOCK) == 0);
+  start_service_with(log_to_this_test);
+  check_that_it_logs_each_refusal();
+
+  for (int round = 0; round < 5000; round++) {
+    send_random_message();
+    check_that_it_answers();
+  }
+  for (char lines[4096]; read(log_ends[0], lines, sizeof lines) > 0;) {}
+  check_that_it_logs_each_refusal();
+
+  // Whoever else writes to that pipe still waits for room.
+  CHECK(!(fcntl(log_ends[1], F_GETFL) & O_NONBLOCK));
+  CHECK(stop_service() == 0 && close(log_ends[0]) == 0 && close(log_ends[1]) == 0);
+}
+
 #define LIMIT(number) VALUE(string, TEXT("ChargeLimit")), VALUE(variant, {TEXT("u"), 1}), VALUE(uint32, number)
 #define SAVING(is_on) VALUE(string, TEXT("SavesPower")), VALUE(variant, {TEXT("b"), 1}), VALUE(boolean, is_on)
 #define ENTRY(pair) VALUE(dict_entry, 3), pair
@@ -348,6 +457,8 @@ int main(int argc, char **argv) {
   no_descriptor_keeps_it_waiting_or_stays_open();
   it_leaves_no_lingering_socket_for_the_bus_to_wait_on();
   a_flood_of_descriptors_leaves_room_for_more();
+  no_log_stops_it_from_serving_or_from_exiting();
+  a_log_gets_every_line_whenever_it_is_read();
   each_change_sends_one_signal();
   it_fails_just_if_the_bus_itself_withholds_its_name();
 }
