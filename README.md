@@ -95,6 +95,8 @@ hosts/c/demo.sh dist/power
 ```
 **Its descriptors** are each closed on a thread of their own, and it waits at most a millisecond for those of one message. A socket's lingering is cut short, so any number of those may be sent. A close that can't be interrupted, such as that of a pipe which its sender keeps locked, holds a thread until it ends, but no descriptor. The only limit is the system's on threads, such as systemd's `TasksMax`. At that limit the demo closes descriptors on its main thread, where one more close of that kind does keep other callers waiting.
 
+**Its log** is standard error, which gets a line for each refused message. If that's closed, broken or full, the demo drops the line and keeps serving. It waits a millisecond for room when the log first fills, and then not again until there's some.
+
 test/hosts.sh builds and runs that and the C tests, which also need libdbus and expat. It prints timings too. On the machine that this was written on, a call of 216 bytes takes about 0.3 µs to decode or encode, and a 64 MiB dictionary of 17 million values takes about a second to decode.
 
 ## What's proved
@@ -142,4 +144,4 @@ The proofs are of the Stet source, and count all NaNs as one value. They rely on
 - Which reason and place a refusal gives, and its words.
 - What only C can see: that each text is a C string inside the bytes that you passed, that `decode` keeps a NaN's bits and `encode` doesn't, and that the deepest message fits in `buswire_stet_deepest_stack` bytes of stack.
 - The largest message and arrays, through the built library, and that the work stops where your limit on values is reached. So are descriptions of 200,000 objects or properties, more help than a reply can hold, and threads that share a service.
-- The demo service, which also has to keep answering, and close every descriptor, through 20,000 random, damaged or overlong messages, and to send one error to a waiting caller whose body is refused. Each change to its properties has to send one signal, with just those. It has to answer within a second after each of 2,048 descriptors whose close would wait, and keep none of them. A file whose server never answers, as on FUSE, is allowed for but isn't tested.
+- The demo service, which also has to keep answering, and close every descriptor, through 20,000 random, damaged or overlong messages, and to send one error to a waiting caller whose body is refused. Each change to its properties has to send one signal, with just those. It has to answer within a second after each of 2,048 descriptors whose close would wait, and keep none of them. A file whose server never answers, as on FUSE, is allowed for but isn't tested. It also has to keep serving with eleven kinds of broken log, and give a working one every line.

@@ -328,6 +328,12 @@ static void no_log_stops_it_from_serving_or_from_exiting(void) {
 static int log_ends[2];
 static void log_to_this_test(void) { log_to(log_ends[1]); }
 
+static void add_line(char *log, buswire_Refusal refusal) {
+  buswire_Text why = buswire_Refusal_describe(&refusal);
+  sprintf(log + strlen(log), "%s: refused: %.*s\n", basename(service_path), (int)why.size, why.data);
+  buswire_drop_Text(&why);
+}
+
 static void check_that_it_logs_each_refusal(void) {
   static Draft draft;
   for (int round = 0; round < 1000; round++) {
@@ -336,14 +342,18 @@ static void check_that_it_logs_each_refusal(void) {
     send_with_descriptors(bytes, draft.descriptors);
     check_that_it_answers();
 
-    char expected[256] = "", logged[256] = "";
+    char expected[1024] = "", logged[1024] = "";
     buswire_MessageOrRefusal message = buswire_decode(bytes, draft.descriptors, 1024);
     if (message.kind == buswire_MessageOrRefusal_ok) {
       buswire_drop_Message(&message.ok);
     } else {
-      buswire_Text why = buswire_Refusal_describe(&message.failed);
-      snprintf(expected, sizeof expected, "%s: refused: %.*s\n", basename(service_path), (int)why.size, why.data);
-      buswire_drop_Text(&why);
+      add_line(expected, message.failed);
+
+      // It then tries to answer with an error, which only a call can get.
+      buswire_HeaderOrRefusal header = buswire_decode_header(bytes, draft.descriptors, 1024);
+      if (header.kind == buswire_HeaderOrRefusal_ok && header.ok.kind != buswire_Kind_method_call) {
+        add_line(expected, buswire_encode_reply(&header.ok, &(buswire_Reply){.serial = 1}, (buswire_ValueSlice){0}).failed);
+      }
     }
     CHECK(read(log_ends[0], logged, sizeof logged - 1) != 0 && strcmp(logged, expected) == 0);
   }

@@ -2,10 +2,12 @@
 // socket and the descriptors, and leaves every message's bytes to the library. A real service would
 // also ask its access policy about each call's sender, at the top of `carry_out`.
 #define _GNU_SOURCE
-#include <err.h>
+#include <errno.h>
 #include <fcntl.h>
+#include <poll.h>
 #include <pthread.h>
 #include <signal.h>
+#include <stdarg.h>
 #include <stdio.h>
 #include <stdlib.h>
 #include <string.h>
@@ -68,9 +70,41 @@ static bool start_interrupting(timer_t *timer) {
 
 // ---- The log ----
 
+// Any client can cause a line in the log, so a log that can't be written mustn't stop the service.
+static void prepare_log(void) {
+  signal(SIGPIPE, SIG_IGN);
+  signal(SIGXFSZ, SIG_IGN);
+  signal(SIGTTOU, SIG_IGN);
+
+  // Otherwise the bus's socket or a caller's descriptor could take the log's number.
+  for (int standard = STDIN_FILENO; standard <= STDERR_FILENO; standard++) {
+    if (fcntl(standard, F_GETFD) < 0 && open("/dev/null", O_RDWR) < 0) exit(1);
+  }
+}
+
+// Drops the line if the log has no room. O_NONBLOCK would change the log for all who share it.
+__attribute__((format(printf, 1, 2))) static void log_line(const char *format, ...) {
+  char line[256];
+  va_list arguments;
+  va_start(arguments, format);
+  vsnprintf(line, sizeof line, format, arguments);
+  va_end(arguments);
+
+  // poll calls a log full before it is, so it's only asked if the write could be a wait for nothing.
+  static bool has_failed;
+  timer_t timer;
+  bool has_timer = start_interrupting(&timer);
+  if ((has_timer && !has_failed) || poll(&(struct pollfd){.fd = STDERR_FILENO, .events = POLLOUT}, 1, 0) > 0) {
+    has_failed = dprintf(STDERR_FILENO, "%s: %s\n", program_invocation_short_name, line) < 0;
+  }
+  if (has_timer) timer_delete(timer);
+}
+
+#define QUIT(code, ...) (log_line(__VA_ARGS__), exit(code))
+
 static void log_refusal(buswire_Refusal refusal) {
   buswire_Text why = buswire_Refusal_describe(&refusal);
-  warnx("refused: %.*s", (int)why.size, why.data);
+  log_line("refused: %.*s", (int)why.size, why.data);
   buswire_drop_Text(&why);
 }
 
@@ -144,7 +178,7 @@ static void describe_service(void) {
   buswire_ServiceOrFlaw checked = buswire_new_service((buswire_ObjectSlice)LIST(objects));
   if (checked.kind == buswire_ServiceOrFlaw_failed) {
     buswire_Text why = buswire_Flaw_describe(&checked.failed);
-    errx(1, "%.*s", (int)why.size, why.data);
+    QUIT(1, "%.*s", (int)why.size, why.data);
   }
   service = checked.ok;
 }
@@ -154,7 +188,7 @@ static void describe_service(void) {
 static void send_bytes(const uint8_t *data, size_t size) {
   while (size > 0) {
     ssize_t sent = send(bus, data, size, MSG_NOSIGNAL);
-    if (sent < 0) err(1, "send");
+    if (sent < 0) QUIT(1, "send: %m");
     data += sent;
     size -= (size_t)sent;
   }
@@ -177,13 +211,13 @@ static bool receive(uint8_t *into, size_t size, Descriptors *descriptors) {
     struct msghdr packet = {.msg_iov = &(struct iovec){into, size}, .msg_iovlen = 1,
                             .msg_control = &control, .msg_controllen = sizeof control};
     ssize_t received = recvmsg(bus, &packet, MSG_CMSG_CLOEXEC);
-    if (received < 0) err(1, "recvmsg");
+    if (received < 0) QUIT(1, "recvmsg: %m");
     if (received == 0) return false;
 
     struct cmsghdr *rights = CMSG_FIRSTHDR(&packet);
     if (rights && rights->cmsg_level == SOL_SOCKET && rights->cmsg_type == SCM_RIGHTS) {
       size_t count = (rights->cmsg_len - CMSG_LEN(0)) / sizeof(int);
-      if (count > MAX_DESCRIPTORS - descriptors->count) errx(1, "the bus sent too many descriptors");
+      if (count > MAX_DESCRIPTORS - descriptors->count) QUIT(1, "the bus sent too many descriptors");
       memcpy(descriptors->items + descriptors->count, CMSG_DATA(rights), count * sizeof(int));
       descriptors->count += (uint32_t)count;
     }
@@ -194,7 +228,7 @@ static bool receive(uint8_t *into, size_t size, Descriptors *descriptors) {
 }
 
 static void receive_rest(uint8_t *into, size_t size, Descriptors *descriptors) {
-  if (!receive(into, size, descriptors)) errx(1, "the bus left partway through a message");
+  if (!receive(into, size, descriptors)) QUIT(1, "the bus left partway through a message");
 }
 
 static void call_bus(const char *member, const char *signature, buswire_ValueSlice values) {
@@ -213,16 +247,16 @@ static void call_bus(const char *member, const char *signature, buswire_ValueSli
 static void await_line(const char *start) {
   Descriptors none = {0};
   for (uint8_t letter = 0; letter != '\n';) {
-    if (!receive(&letter, 1, &none) || (*start && letter != *start++)) errx(1, "the bus refused the connection");
+    if (!receive(&letter, 1, &none) || (*start && letter != *start++)) QUIT(1, "the bus refused the connection");
   }
 }
 
 static void join_bus(const char *path) {
   struct sockaddr_un address = {.sun_family = AF_UNIX};
-  if (strlen(path) >= sizeof address.sun_path) errx(1, "the socket's path is too long");
+  if (strlen(path) >= sizeof address.sun_path) QUIT(1, "the socket's path is too long");
   strcpy(address.sun_path, path);
   bus = socket(AF_UNIX, SOCK_STREAM | SOCK_CLOEXEC, 0);
-  if (bus < 0 || connect(bus, (struct sockaddr *)&address, sizeof address) < 0) err(1, "%s", path);
+  if (bus < 0 || connect(bus, (struct sockaddr *)&address, sizeof address) < 0) QUIT(1, "%s: %m", path);
 
   static const uint8_t greeting[] = "\0AUTH EXTERNAL\r\nDATA\r\nNEGOTIATE_UNIX_FD\r\nBEGIN\r\n";
   send_bytes(greeting, sizeof greeting - 1);
@@ -246,7 +280,7 @@ static void require_name(const buswire_Message *answer) {
   enum { PRIMARY_OWNER = 1 };
   bool is_granted = answer->header.kind == buswire_Kind_method_return && equals(answer->header.signature, "u")
     && answer->values.data[0].uint32 == PRIMARY_OWNER;
-  if (!is_granted) errx(1, "the bus didn't grant the name org.example.Power");
+  if (!is_granted) QUIT(1, "the bus didn't grant the name org.example.Power");
 }
 
 // ---- Replies ----
@@ -404,7 +438,7 @@ static void refuse(buswire_Bytes bytes, uint32_t descriptor_count, buswire_Reaso
 
 static void take_message(buswire_Bytes prefix, size_t size, Descriptors *descriptors) {
   uint8_t *bytes = malloc(size);
-  if (!bytes) err(1, "malloc");
+  if (!bytes) QUIT(1, "malloc: %m");
   memcpy(bytes, prefix.data, prefix.size);
   receive_rest(bytes + prefix.size, size - prefix.size, descriptors);
 
@@ -424,7 +458,7 @@ static void take_message(buswire_Bytes prefix, size_t size, Descriptors *descrip
 // Any client can have the bus pass on a message that's too long, so that mustn't end the service.
 static void skip_message(buswire_Bytes prefix, Descriptors *descriptors) {
   buswire_IntOrRefusal declared = buswire_declared_size(prefix);
-  if (declared.kind == buswire_IntOrRefusal_failed) errx(1, "the next message can't be found");
+  if (declared.kind == buswire_IntOrRefusal_failed) QUIT(1, "the next message can't be found");
 
   uint8_t ignored[1 << 16];
   for (uint64_t left = (uint64_t)declared.ok - prefix.size; left > 0;) {
@@ -454,8 +488,9 @@ static bool serve(void) {
 }
 
 int main(int argc, char **argv) {
-  if (argc != 2) errx(2, "usage: power BUS_SOCKET");
   allow_interruptions();
+  prepare_log();
+  if (argc != 2) QUIT(2, "usage: power BUS_SOCKET");
   describe_service();
   join_bus(argv[1]);
   while (serve()) {}
