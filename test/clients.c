@@ -1,5 +1,6 @@
 // Plays the clients of hosts/c/power.c on a real bus, where one of them tries to stop it for the others.
 // Usage: clients PATH_OF_THE_SERVICE PATH_OF_BUS_CONF FOLDER_FOR_A_SOCKET
+// The service is built from power_with_serials.c.
 #define _GNU_SOURCE
 #include <fcntl.h>
 #include <signal.h>
@@ -157,6 +158,39 @@ static void it_serves_without_a_log(void) {
   CHECK(close(log[1]) == 0);
 }
 
+static uint32_t serial_of_a_ping(int client) { return ask(client, call_of(TEXT("Ping"), TEXT("")), NULL, 0).serial; }
+
+static void check_that_a_second_service_exits(void) {
+  int log[2], status;
+  char line[256] = "";
+  CHECK(pipe2(log, O_CLOEXEC) == 0);
+  CHECK(waitpid(start((char *[]){service_path, "bus", NULL}, log[1]), &status, 0) > 0 && close(log[1]) == 0);
+  CHECK(WIFEXITED(status) && WEXITSTATUS(status) == 1);
+  CHECK(read(log[0], line, sizeof line - 1) > 0 && close(log[0]) == 0);
+  CHECK(strstr(line, ": the bus didn't grant the name org.example.Power\n"));
+}
+
+static void it_outlives_a_caller_that_leaves_after_its_serials_wrap(void) {
+  start_service(nowhere);
+  int client = join_bus();
+  CHECK(sigqueue(service, SIGUSR1, (union sigval){.sival_int = -1000}) == 0);
+  while (serial_of_a_ping(client) != UINT32_MAX) {}
+  CHECK(serial_of_a_ping(client) == 1);
+
+  // The service is paused, so that this client has always gone before its reply is sent.
+  static uint8_t zeros[4 << 20];
+  int leaver = join_bus();
+  CHECK(kill(service, SIGSTOP) == 0);
+  send_message(leaver, call_of(TEXT("Ping"), TEXT("ay")), NODES(VALUE(bytes, {zeros, sizeof zeros})));
+  CHECK(close(leaver) == 0 && usleep(200000) == 0 && kill(service, SIGCONT) == 0);
+
+  // The bus's error for that reply may reach the service after the first of these.
+  check_that_others_are_answered();
+  check_that_others_are_answered();
+  check_that_a_second_service_exits();
+  CHECK(close(client) == 0 && stop(service));
+}
+
 int main(int argc, char **argv) {
   CHECK(argc == 4);
   alarm(120);
@@ -168,6 +202,7 @@ int main(int argc, char **argv) {
 
   a_lingering_socket_keeps_nobody_waiting();
   it_serves_without_a_log();
+  it_outlives_a_caller_that_leaves_after_its_serials_wrap();
 
   CHECK(stop(bus) && unlink("bus") == 0);
 }

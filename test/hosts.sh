@@ -24,5 +24,6 @@ hosts/c/demo.sh dist/power
 compile test/service.c -o dist/service
 dist/service dist/power dist/bus
 
+compile test/power_with_serials.c -o dist/power_with_serials
 compile test/clients.c -o dist/clients
-dist/clients dist/power hosts/c/bus.conf dist
+dist/clients dist/power_with_serials hosts/c/bus.conf dist
