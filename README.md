@@ -144,4 +144,4 @@ The proofs are of the Stet source, and count all NaNs as one value. They rely on
 - Which reason and place a refusal gives, and its words.
 - What only C can see: that each text is a C string inside the bytes that you passed, that `decode` keeps a NaN's bits and `encode` doesn't, and that the deepest message fits in `buswire_stet_deepest_stack` bytes of stack.
 - The largest message and arrays, through the built library, and that the work stops where your limit on values is reached. So are descriptions of 200,000 objects or properties, more help than a reply can hold, and threads that share a service.
-- The demo service, which also has to keep answering, and close every descriptor, through 20,000 random, damaged or overlong messages, and to send one error to a waiting caller whose body is refused. Each change to its properties has to send one signal, with just those. It has to answer within a second after each of 2,048 descriptors whose close would wait, and keep none of them. A file whose server never answers, as on FUSE, is allowed for but isn't tested. It also has to keep serving with eleven kinds of broken log, and give a working one every line.
+- The demo service, which also has to keep answering, and close every descriptor, through 20,000 random, damaged or overlong messages, and to send one error to a waiting caller whose body is refused. Each change to its properties has to send one signal, with just those. It has to answer within a second after each of 2,048 descriptors whose close would wait, and keep none of them. A file whose server never answers, as on FUSE, is allowed for but isn't tested. It also has to keep serving with eleven kinds of broken log, and give a working one every line. Once it has its name, no reply or error from the bus may end it, even after its serials wrap.

@@ -281,6 +281,7 @@ static void require_name(const buswire_Message *answer) {
   bool is_granted = answer->header.kind == buswire_Kind_method_return && equals(answer->header.signature, "u")
     && answer->values.data[0].uint32 == PRIMARY_OWNER;
   if (!is_granted) QUIT(1, "the bus didn't grant the name org.example.Power");
+  name_request_serial = 0;  // No reply has this. The request's own comes round again when the serials wrap.
 }
 
 // ---- Replies ----
