@@ -88,13 +88,13 @@ test "a method needs its path, its interface and its signature" {
   expect error(demo(), call(power_path, power_name, "Configure")) == "InvalidArgs"
 }
 
-test "a call below the reserved path decodes, and finds no object" {
-  path = "/org/freedesktop/DBus/Local/x"
-  bytes = encode(call(path, "a.Fan", "Level").header, [])
+test "a call whose names only start with reserved ones decodes, and finds no object" {
+  path = "/org/freedesktop/DBus/Local" + each("/x", "e")
+  header = call(path, each("a.Fan", "org.freedesktop.DBus.Locale"), "Level").header
+  bytes = encode(header, [])
   message = decode(bytes, 0, 0)
-  expect message.header.path == path
-  expect error(Service([object("/org/freedesktop/DBus/Locale"), power()]), message)
-    == "UnknownObject"
+  expect message.header == header
+  expect error(Service([object("/org/freedesktop/DBus/Loca"), power()]), message) == "UnknownObject"
 }
 
 test "an error goes to the caller, with one sentence" {

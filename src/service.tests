@@ -22,10 +22,18 @@ test "a path is well formed, not reserved and declared once" {
     == Flaw { reason: :declared_twice, part: :object(2) }
 }
 
-test "a path below the reserved one is reserved, and one beside or above it isn't" {
-  expect flaw_in([power(), object("/org/freedesktop/DBus/Local" + each("/x", "/x/y"))])
+test "a path is reserved just if it starts with the reserved one" {
+  ending = each("/x", "/x/y", "e", "e/x", "_1")
+  expect flaw_in([power(), object("/org/freedesktop/DBus/Local" + ending)])
     == Flaw { reason: :reserved_name, part: :object(1) }
-  expect flaw_in([object("/org/freedesktop/DBus" + each("/Locale", "/Locale/x", ""))]) is none
+  expect flaw_in([object("/org/freedesktop/DBus" + each("/Loca", "/local", ""))]) is none
+  expect flaw_in([object("/x/org/freedesktop/DBus/Local")]) is none
+}
+
+test "an interface is reserved just if it starts with the reserved one" {
+  expect flaw_with(interface("org.freedesktop.DBus." + each("Locale", "Local.X")))
+    == Flaw { reason: :reserved_name, part: last_interface }
+  expect flaw_with(interface("org.freedesktop.DBus." + each("Loca", "locale"))) is none
 }
 
 test "an interface's name is well formed, not reserved and declared once for its object" {
