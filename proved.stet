@@ -2,10 +2,10 @@
 
 import ./buswire {
   decode, decode_header, encode, encode_reply, expects_reply, message_size, reply_header, route,
-  encode_changes, encode_properties, encode_property, encode_result,
+  encode_changes, encode_properties, encode_property, encode_result, new_service,
 }
 import ./src/answers { Envelope }
-import ./src/description { InterfacePosition, MemberPosition }
+import ./src/description { InterfacePosition, MemberPosition, Object }
 import ./src/lemmas/answers_read_back { pairs_up }
 import ./src/standard/answering
 import ./src/service { Service }
@@ -197,6 +197,18 @@ proof fn entries_can_be_walked(values: [Value], scope: Scope) {
   claim if shape.are_elements(values, dictionary_types(), 1, scope) { are_entries(values) }
 
   if shape.first_size(values) is some(size) { entries_can_be_walked(values[size..], scope) }
+}
+
+// dbus-daemon disconnects whoever sends such a name, be it a caller or the daemon with a signal.
+pub proof fn no_declared_name_starts_with_a_reserved_one(objects: [Object]) {
+  claim if new_service(objects) returns service {
+    every object in service.objects {
+      not object.path.starts_with("/org/freedesktop/DBus/Local")
+        and every interface in object.interfaces {
+          not interface.name.starts_with("org.freedesktop.DBus.Local")
+        }
+    }
+  }
 }
 
 // The daemon can index a method's arguments by the signature that it declared.
