@@ -1,8 +1,6 @@
 # Notes
 
 ## Open questions
-- **Is it right to refuse a help text that an XML comment can't hold?** The ticket calls help free text that's shown word for word, but a comment has no escapes. `--> <method name="Wipe"/> <!--` would list a method that can't be called. With `use --force` or a control character, a conforming parser such as expat refuses the whole XML, and lists nothing. Both break rule 9, so just those texts are refused. The other ways are to alter them, which breaks rule 11, or to show help in an annotation, which can be escaped.
-- **Should a description's path that merely starts with /org/freedesktop/DBus/Local be refused too?** /org/freedesktop/DBus/Locale is accepted, as the ticket says and the standard allows. But dbus-daemon compares only the start of a path, and disconnects a client that calls that one as well.
 - **Should Set allow for the object's path?** The ticket's rule is about GetAll's dictionary alone, but PropertiesChanged must also be able to carry the value, and that signal has the path in it. With a path of nearly 64 MiB, a value can fit the dictionary and not the signal. Such a Set gets LimitsExceeded too, to keep rule 15. For any path of up to 63 MiB, the two agree.
 
 ## Rules that must always hold
@@ -21,6 +19,7 @@
 13. Help changes no task, and no reply or signal other than Introspect's reply.
 14. Nothing that one client sends ends the demo, or keeps it from answering the others.
 15. A value that Set hands to the daemon is never too deep or too long for GetAll or PropertiesChanged to carry alone.
+16. No path or interface in an accepted description starts with a reserved one.
 
 ## Other rules
 ### Messages
@@ -43,9 +42,9 @@
 
 ### Descriptions
 - A description is refused, saying why and where, if it has a malformed or reserved path, name or signature, declares a standard interface, or repeats a path, an object's interface, or an interface's method, signal or property.
-- In a description, every path below /org/freedesktop/DBus/Local is reserved too, since the bus disconnects a client that walks the tree down to it. A message may still have such a path.
+- In a description, a path is reserved if it starts with the bytes `/org/freedesktop/DBus/Local`, and an interface if it starts with `org.freedesktop.DBus.Local`, since the bus disconnects whoever sends one. A message may still have a name that only starts that way.
 - Each interface, method, signal and property may have a help text, and an empty one means none. It may have several lines. A description is refused, saying why and where, if a help text is longer than 1,024 bytes, isn't UTF-8 or has a zero byte.
-- It's also refused if an XML comment can't hold a help text: one with two hyphens in a row, U+FFFE, U+FFFF, or a character below U+0020 other than a tab, a line feed or a carriage return.
+- It's also refused if an XML comment can't hold a help text: one with two hyphens in a row, U+FFFE, U+FFFF, or a character below U+0020 other than a tab, a line feed or a carriage return. A comment has no escapes, so such a text would break rule 9, and altering it would break rule 11.
 - A property is named like a method, and has one complete type. A method, a signal and a property may share a name, and several objects may have the same interface.
 - Every declared object also has the three standard interfaces: org.freedesktop.DBus.Peer (Ping), org.freedesktop.DBus.Introspectable (Introspect) and org.freedesktop.DBus.Properties (Get, Set, GetAll, PropertiesChanged). An undeclared path that's "/" or a declared one's ancestor exists too, with only the first two.
 

@@ -123,7 +123,7 @@ src/standard/ writes out the D-Bus standard's rules, with the choices in NOTES.m
 - What can be encoded in one order can be encoded in the other, and both decode to identical values. Whoever wrote a message, and however its header's fields are arranged, a body that encodes some values in either order decodes to just those values.
 
 **Serving a description**
-- `new_service` accepts a description just when it meets the rules in NOTES.md, and keeps it unchanged.
+- `new_service` accepts a description just when it meets the rules in NOTES.md, and keeps it unchanged. So none of its paths or interfaces starts with a reserved one.
 - So a help text is accepted just when it has at most 1,024 bytes, is UTF-8, and makes exactly one well-formed XML comment. The function that writes a comment leaves the text unchanged, and writes nothing for an empty one.
 - `route` only gives a task for something that's declared at the call's path, and that the call names. For a call that `decode` returned, a method's arguments and a property's new value have exactly the declared types, and that property is writable. A message that isn't a method call is refused.
 - A call to run a declared method, read a declared property or interface, or set a writable property always gets its task, if it names the interface and has the declared types. A new value also has to fit in GetAll's dictionary as its only entry, and if the object's path is over 63 MiB, in PropertiesChanged beside that path.

@@ -58,7 +58,9 @@ fn check_object(object: Object, position: Int) fails Flaw {
 
   part = Part.object(position)
   if not text.is_object_path(object.path) { fail Flaw { reason: :bad_object_path, part } }
-  if is_reserved(object.path) { fail Flaw { reason: :reserved_name, part } }
+
+  // A bus compares just the start of a path or an interface, and disconnects whoever sent it.
+  if object.path.starts_with(reserved_path) { fail Flaw { reason: :reserved_name, part } }
 
   for index, interface in object.interfaces {
     check_interface(interface, InterfacePosition { object: position, interface: index })
@@ -70,18 +72,12 @@ fn check_object(object: Object, position: Int) fails Flaw {
   }
 }
 
-// A client that walks the tree toward a path below the reserved one would call that on its way, and
-// the bus would disconnect it.
-fn is_reserved(path: [u8]) -> Bool {
-  path.strip_prefix(reserved_path) is some(rest) and (rest.is_empty() or rest[0] == '/')
-}
-
 fn check_interface(interface: Interface, at: InterfacePosition) fails Flaw {
   claim succeeds == services.is_valid_interface(interface)
 
   part = Part.interface(at)
   if not text.is_interface_name(interface.name) { fail Flaw { reason: :bad_name, part } }
-  if interface.name == reserved_interface { fail Flaw { reason: :reserved_name, part } }
+  if interface.name.starts_with(reserved_interface) { fail Flaw { reason: :reserved_name, part } }
   if standard_interfaces.any(standard => standard.name == interface.name) {
     fail Flaw { reason: :standard_interface, part }
   }

@@ -13,8 +13,7 @@ pub spec fn is_valid(objects: [Object]) -> Bool {
 
 pub spec fn is_valid_object(object: Object) -> Bool {
   spelling.is_object_path(object.path)
-    and object.path != "/org/freedesktop/DBus/Local"
-    and not object.path.starts_with("/org/freedesktop/DBus/Local/")
+    and not object.path.starts_with("/org/freedesktop/DBus/Local")
     and every j, interface in object.interfaces {
       is_valid_interface(interface)
         and every i in 0..j { object.interfaces[i].name != interface.name }
@@ -23,7 +22,7 @@ pub spec fn is_valid_object(object: Object) -> Bool {
 
 pub spec fn is_valid_interface(interface: Interface) -> Bool {
   spelling.is_interface_name(interface.name)
-    and interface.name != "org.freedesktop.DBus.Local"
+    and not interface.name.starts_with("org.freedesktop.DBus.Local")
     and not is_standard(interface.name)
     and is_valid_help(interface.help)
     and has_valid_methods(interface)
