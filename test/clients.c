@@ -191,6 +191,17 @@ static void it_outlives_a_caller_that_leaves_after_its_serials_wrap(void) {
   CHECK(close(client) == 0 && stop(service));
 }
 
+// These replies are more than the bus will hold. The other calls also keep the bus from refusing these as too many at once.
+static void a_client_that_never_reads_keeps_nobody_waiting(void) {
+  start_service(nowhere);
+  int client = join_bus();
+  for (int round = 0; round < 1200; round++) {
+    for (int i = 0; i < 100; i++) send_message(client, call_of(TEXT("Introspect"), TEXT("")), NULL, 0);
+    check_that_others_are_answered();
+  }
+  CHECK(close(client) == 0 && stop(service));
+}
+
 int main(int argc, char **argv) {
   CHECK(argc == 4);
   alarm(120);
@@ -203,6 +214,7 @@ int main(int argc, char **argv) {
   a_lingering_socket_keeps_nobody_waiting();
   it_serves_without_a_log();
   it_outlives_a_caller_that_leaves_after_its_serials_wrap();
+  a_client_that_never_reads_keeps_nobody_waiting();
 
   CHECK(stop(bus) && unlink("bus") == 0);
 }
