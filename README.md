@@ -97,6 +97,8 @@ hosts/c/demo.sh dist/power
 
 **Its log** is standard error, which gets a line for each refused message. If that's closed, broken or full, the demo drops the line and keeps serving. It waits a millisecond for room when the log first fills, and then not again until there's some.
 
+**Its bus** needs a `max_incoming_bytes` that's well above its `max_outgoing_bytes`, as in hosts/c/bus.conf. dbus-daemon counts unread replies against the service, and stops reading from it at that first limit. By default the two are equal, so one connection that leaves about 70,000 replies to Introspect unread silences any service until it goes. With bus.conf it takes eight such connections.
+
 test/hosts.sh builds and runs that and the C tests, which also need libdbus and expat. It prints timings too. On the machine that this was written on, a call of 216 bytes takes about 0.3 µs to decode or encode, and a 64 MiB dictionary of 17 million values takes about a second to decode.
 
 ## What's proved
@@ -144,4 +146,4 @@ The proofs are of the Stet source, and count all NaNs as one value. They rely on
 - Which reason and place a refusal gives, and its words.
 - What only C can see: that each text is a C string inside the bytes that you passed, that `decode` keeps a NaN's bits and `encode` doesn't, and that the deepest message fits in `buswire_stet_deepest_stack` bytes of stack.
 - The largest message and arrays, through the built library, and that the work stops where your limit on values is reached. So are descriptions of 200,000 objects or properties, more help than a reply can hold, and threads that share a service.
-- The demo service, which also has to keep answering, and close every descriptor, through 20,000 random, damaged or overlong messages, and to send one error to a waiting caller whose body is refused. Each change to its properties has to send one signal, with just those. It has to answer within a second after each of 2,048 descriptors whose close would wait, and keep none of them. A file whose server never answers, as on FUSE, is allowed for but isn't tested. It also has to keep serving with eleven kinds of broken log, and give a working one every line. Once it has its name, no reply or error from the bus may end it, even after its serials wrap.
+- The demo service, which also has to keep answering, and close every descriptor, through 20,000 random, damaged or overlong messages, and to send one error to a waiting caller whose body is refused. Each change to its properties has to send one signal, with just those. It has to answer within a second after each of 2,048 descriptors whose close would wait, and keep none of them. A file whose server never answers, as on FUSE, is allowed for but isn't tested. It also has to keep serving with eleven kinds of broken log, and give a working one every line. Once it has its name, no reply or error from the bus may end it, even after its serials wrap. On a real bus, other clients have to be answered while one sends lingering sockets, fills the log, leaves early or never reads.
