@@ -80,10 +80,6 @@ pub proof fn value(
     == value_bytes(order, at, values, types, index)?.size
 
   same_padding(at, home, 4)
-  same_padding(at, home, 8)
-  if values.size > 0 {
-    same_padding(at, home, alignment_of(shape.code_of(values[0])))
-  }
 
   if values is [:array(_), ..] and types.get(index + 1) is some(element) {
     alignment = alignment_of(element.code)

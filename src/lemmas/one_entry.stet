@@ -55,14 +55,6 @@ pub proof fn signal(header: Header, name: [u8], property: Property, value: [Valu
 pub proof fn any_serial(header: Header, serial: u32, values: [Value]) {
   require serial != 0, message_bytes(header, values) is not none
   claim message_bytes(Header { ..header, serial }, values) is not none
-
-  same_fields(header, serial, 9)
-}
-
-proof fn same_fields(header: Header, serial: u32, code: u8) {
-  claim fields_up_to(Header { ..header, serial }, code) == fields_up_to(header, code)
-
-  if code > 0 { same_fields(header, serial, code - 1) }
 }
 
 // Only a path can be long.
@@ -185,12 +177,7 @@ proof fn array(
     bytes.size <= (1 << 26) + 20
   }
 
-  prove shape.first_size(value) == value.size
-  prove tree.size == 4 + value.size and identical(tree[4..], value)
-
   entry(order, first_element(at, 8), property, value, tree[1..], types, index + 1, descriptors)
-  prove elements_bytes(order, first_element(at, 8), tree[1..], types, index + 1)?.size
-    == entry_size(property, value)
 }
 
 proof fn entry(
