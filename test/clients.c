@@ -208,7 +208,7 @@ int main(int argc, char **argv) {
   char *config = realpath(argv[2], NULL);
   CHECK((service_path = realpath(argv[1], NULL)) && config && chdir(argv[3]) == 0);
   CHECK((nowhere = open("/dev/null", O_WRONLY | O_CLOEXEC)) >= 0);
-  pid_t bus = start((char *[]){"dbus-daemon", "--config-file", config, "--nofork", "--nosyslog", NULL}, STDERR_FILENO);
+  pid_t bus = start((char *[]){"dbus-daemon", "--config-file", config, "--nofork", "--nosyslog", NULL}, nowhere);
   CHECK(close(join_bus()) == 0);  // The service can't start before the bus has.
 
   a_lingering_socket_keeps_nobody_waiting();

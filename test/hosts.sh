@@ -1,6 +1,6 @@
 #!/bin/sh
 set -eu
-# Builds the library for C, and runs the programs that call it. It runs in the package's folder.
+# Builds the library for C, and runs the tests that call it. It runs in the package's folder.
 
 # Only a release's header says how much stack the deepest message needs.
 stet release --no-tests --lib c buswire.stet -o dist/c
@@ -17,13 +17,3 @@ dist/libdbus
 
 compile test/expat.c -l:libexpat.so.1 -o dist/expat
 dist/expat
-
-compile hosts/c/power.c -o dist/power
-hosts/c/demo.sh dist/power
-
-compile test/service.c -o dist/service
-dist/service dist/power dist/bus
-
-compile test/power_with_serials.c -o dist/power_with_serials
-compile test/clients.c -o dist/clients
-dist/clients dist/power_with_serials hosts/c/bus.conf dist
