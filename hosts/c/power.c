@@ -6,6 +6,7 @@
 #include <fcntl.h>
 #include <poll.h>
 #include <pthread.h>
+#include <semaphore.h>
 #include <signal.h>
 #include <stdarg.h>
 #include <stdio.h>
@@ -90,7 +91,7 @@ __attribute__((format(printf, 1, 2))) static void log_line(const char *format, .
   vsnprintf(line, sizeof line, format, arguments);
   va_end(arguments);
 
-  // poll calls a log full before it is, so it's only asked if the write could be a wait for nothing.
+  // poll calls a log full before it is, so it's only asked after a failure, or if a write can't be cut short.
   static bool has_failed;
   timer_t timer;
   bool has_timer = start_interrupting(&timer);
@@ -110,6 +111,16 @@ static void log_refusal(buswire_Refusal refusal) {
 
 // ---- Descriptors ----
 
+static pthread_attr_t closer_settings;
+static sem_t closed;
+
+static void prepare_closers(void) {
+  pthread_attr_init(&closer_settings);
+  pthread_attr_setdetachstate(&closer_settings, PTHREAD_CREATE_DETACHED);
+  pthread_attr_setstacksize(&closer_settings, 1 << 17);
+  sem_init(&closed, 0, 0);
+}
+
 // A descriptor's sender decides how long closing it takes. It may be a socket that lingers, one with
 // such a socket in its queue, a pipe that the sender keeps locked, or a file of its own file system.
 static void *close_descriptor(void *number) {
@@ -121,6 +132,7 @@ static void *close_descriptor(void *number) {
   setsockopt(descriptor, SOL_SOCKET, SO_LINGER, &(struct linger){0}, sizeof(struct linger));
   close(descriptor);
   if (has_timer) timer_delete(timer);
+  sem_post(&closed);
   return NULL;
 }
 
@@ -132,16 +144,13 @@ static void close_descriptors(const Descriptors *descriptors) {
   deadline.tv_sec += (deadline.tv_nsec + LONGEST_WAIT_NS) / 1000000000;
   deadline.tv_nsec = (deadline.tv_nsec + LONGEST_WAIT_NS) % 1000000000;
 
-  pthread_attr_t small;
-  pthread_attr_init(&small);
-  pthread_attr_setstacksize(&small, 1 << 17);
+  while (sem_trywait(&closed) == 0) {}  // Those were left behind earlier.
   for (uint32_t i = 0; i < descriptors->count; i++) {
     void *number = (void *)(intptr_t)descriptors->items[i];
     pthread_t closer;
-    if (pthread_create(&closer, &small, close_descriptor, number) != 0) close_descriptor(number);
-    else if (pthread_clockjoin_np(closer, NULL, CLOCK_MONOTONIC, &deadline) != 0) pthread_detach(closer);
+    if (pthread_create(&closer, &closer_settings, close_descriptor, number) != 0) close_descriptor(number);
+    sem_clockwait(&closed, CLOCK_MONOTONIC, &deadline);
   }
-  pthread_attr_destroy(&small);
 }
 
 // ---- The description ----
@@ -491,6 +500,7 @@ static bool serve(void) {
 int main(int argc, char **argv) {
   allow_interruptions();
   prepare_log();
+  prepare_closers();
   if (argc != 2) QUIT(2, "usage: power BUS_SOCKET");
   describe_service();
   join_bus(argv[1]);
