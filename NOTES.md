@@ -1,7 +1,7 @@
 # Notes
 
 ## Open questions
-- **Can rule 14 rely on the bus and the system?** It has two limits that the demo can't lift, which README.md gives. On a bus with dbus-daemon's default limits, a client that never reads its replies makes the bus stop reading from the demo. And a client can use up the system's threads with descriptors whose close can't be interrupted. Only the first is helped by a setting, which hosts/c/bus.conf has, and a real system bus would need too.
+- **Can rule 14 rely on the bus and the system?** It has three limits that the demo can't lift, which README.md gives. With dbus-daemon's default settings, a client that never reads its replies makes the bus stop reading from the demo. hosts/c/bus.conf has a setting against that, which a real system bus would need too. A client can also hang dbus-daemon itself with a lingering socket, or use up the system's threads with descriptors whose close can't be interrupted.
 - **Should Set allow for the object's path?** The ticket's rule is about GetAll's dictionary alone, but PropertiesChanged must also be able to carry the value, and that signal has the path in it. With a path of nearly 64 MiB, a value can fit the dictionary and not the signal. Such a Set gets LimitsExceeded too, to keep rule 15. For any path of up to 63 MiB, the two agree.
 
 ## Rules that must always hold

@@ -97,7 +97,7 @@ hosts/c/demo.sh dist/power
 
 **Its log** is standard error, which gets a line for each refused message. If that's closed, broken or full, the demo drops the line and keeps serving. It waits a millisecond for room when the log first fills, and then not again until there's some.
 
-**Its bus** needs a `max_incoming_bytes` that's well above its `max_outgoing_bytes`, as in hosts/c/bus.conf. dbus-daemon counts unread replies against the service, and stops reading from it at that first limit. By default the two are equal, so one connection that leaves about 70,000 replies to Introspect unread silences any service until it goes. With bus.conf it takes eight such connections.
+**Its bus** needs a `max_incoming_bytes` that's well above its `max_outgoing_bytes`, as in hosts/c/bus.conf. dbus-daemon counts unread replies against the service, and stops reading from it at that first limit. By default the two are equal, so one connection that leaves about 70,000 replies to Introspect unread silences any service until it goes. With bus.conf it would take eight such connections. A client can also hang dbus-daemon 1.14 itself, by addressing a lingering socket to a name that nobody has, and no service can prevent that.
 
 test/power.sh builds and runs that and the demo's other tests. test/hosts.sh runs the library's C tests, which need libdbus and expat, and prints timings too. On the machine that this was written on, a call of 216 bytes takes about 0.3 µs to decode or encode, and a 64 MiB dictionary of 17 million values takes about a second to decode.
 
