@@ -155,6 +155,12 @@ test "PropertiesChanged is from the object, in the order given, and invalidates 
   ]
 }
 
+test "PropertiesChanged is built even if no property is chosen" {
+  service = Service([object("/a", [interface("a.B", properties: [property("V", "v")])])])
+  bytes = encode_changes(service, :little, first, [], envelope, [])
+  expect decode(bytes, 0, 99).values == [:string("a.B"), :array(0), :array(0)]
+}
+
 test "a chosen property is in the interface, and is chosen once" {
   values: List<Value> = [:uint32(80), :uint32(80)]
   expect encode_changes(demo(), :big, first, [0, 0], envelope, values) fails Refusal {

@@ -234,6 +234,43 @@ test "that limit comes after Set's other errors, and isn't for a method's argume
   expect task(service, call("/a", "a.B", "M", "v", value)) == :run(position(0, 0, 0))
 }
 
+test "a big-endian Set that names no interface has that limit too, and a big-endian error" {
+  service = with_properties([property("V", "v", is_writable: true)])
+  depth: u32 = each(60, 61)
+  var value = List<Value>()
+  for left in reverse 3..=depth + 1 { value.push(variant("v", left)) }
+  value.extend([variant("(u)", 2), :structure(1), :uint32(1)])
+  var message = set("", "V", "v", value)
+  message.header.path = "/a"
+  message.header.order = :big
+  if depth == 60 {
+    expect task(service, message) == :set(Assignment { property: position(0, 0, 0), value })
+  } else {
+    bytes = reply_bytes(service, message)
+    answer = decode(bytes, 0, 1)
+    expect answer.header.order is :big and error(service, message) == "LimitsExceeded"
+    expect answer.values == [:string("The value is too deep or too long for a property.")]
+  }
+}
+
+test "only a reply needs the daemon's serial" {
+  service = Service([
+    object("/a", [
+      interface("a.B", [method("M")], properties: [property("V", "v", is_writable: true)]),
+    ]),
+  ])
+
+  value = in_variants(1, "u", :uint32(1))
+  expect route(service, call("/a", "a.B", "M"), 0) == :task(:run(position(0, 0, 0)))
+  expect route(service, set_at_a("V", "v", value), 0)
+    == :task(:set(Assignment { property: position(0, 0, 0), value }))
+
+  too_deep = in_variants(62, "u", :uint32(1))
+  message =
+    each(call("/a", peer_name, "Ping"), call("/a", "a.B", "Nope"), set_at_a("V", "v", too_deep))
+  expect route(service, message, 0) fails Refusal { reason: :zero_serial, .. }
+}
+
 fn two_fans(left_help: Str) -> Service {
   fan = interface("a.Fan", [method("Stop")], properties: [property("Level", "u")])
   Service([object("/a", [Interface { ..fan, help: left_help.bytes }]), object("/b", [fan])])

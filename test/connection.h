@@ -19,13 +19,19 @@ static inline void send_bytes(int connection, buswire_Bytes bytes) {
   CHECK(send(connection, bytes.data, bytes.size, MSG_NOSIGNAL) == (ssize_t)bytes.size);
 }
 
-static inline void send_with_copies(int connection, buswire_Bytes bytes, int descriptor, uint32_t count) {
+static inline void send_with(int connection, buswire_Bytes bytes, const int *descriptors, uint32_t count) {
   union { struct cmsghdr rights; char bytes[CMSG_SPACE(MOST_DESCRIPTORS_AT_ONCE * sizeof(int))]; } control = {
     {.cmsg_len = CMSG_LEN(count * sizeof(int)), .cmsg_level = SOL_SOCKET, .cmsg_type = SCM_RIGHTS}};
-  for (uint32_t i = 0; i < count; i++) memcpy(CMSG_DATA(&control.rights) + i * sizeof(int), &descriptor, sizeof(int));
+  memcpy(CMSG_DATA(&control.rights), descriptors, count * sizeof(int));
   struct msghdr packet = {.msg_iov = &(struct iovec){(void *)bytes.data, bytes.size}, .msg_iovlen = 1,
                           .msg_control = &control, .msg_controllen = CMSG_SPACE(count * sizeof(int))};
   CHECK(sendmsg(connection, &packet, MSG_NOSIGNAL) == (ssize_t)bytes.size);
+}
+
+static inline void send_with_copies(int connection, buswire_Bytes bytes, int descriptor, uint32_t count) {
+  int copies[MOST_DESCRIPTORS_AT_ONCE];
+  for (size_t i = 0; i < COUNT(copies); i++) copies[i] = descriptor;
+  send_with(connection, bytes, copies, count);
 }
 
 static inline void send_message(int connection, buswire_Header header, const buswire_Value *values, size_t count) {

@@ -9,6 +9,19 @@ compile() { cc -O2 -Wall -Wextra -Werror -iquote $out/c "$@" $out/c/libbuswire.a
 compile hosts/c/power.c -o $out/power
 hosts/c/demo.sh $out/power
 
+# Takes the exit code and the log that are wanted, and then the demo's arguments.
+expect_exit() {
+  wanted=$1 code=0
+  shift
+  log=$($out/power "$@" 2>&1 >/dev/null) || code=$?
+  [ "$code $log" = "$wanted" ] || { echo "with '$*' the demo gave: $code $log"; exit 1; }
+}
+
+expect_exit '2 power: usage: power BUS_SOCKET'
+expect_exit '2 power: usage: power BUS_SOCKET' one two
+expect_exit "1 power: the socket's path is too long" "$(printf %0108d 0)"
+expect_exit '1 power: nope: No such file or directory' nope
+
 compile test/service.c -o $out/service
 $out/service $out/power $out/bus
 

@@ -378,6 +378,7 @@ static void a_log_gets_every_line_whenever_it_is_read(void) {
 
 #define LIMIT(number) VALUE(string, TEXT("ChargeLimit")), VALUE(variant, {TEXT("u"), 1}), VALUE(uint32, number)
 #define SAVING(is_on) VALUE(string, TEXT("SavesPower")), VALUE(variant, {TEXT("b"), 1}), VALUE(boolean, is_on)
+#define MODEL(name) VALUE(string, TEXT("Model")), VALUE(variant, {TEXT("s"), 1}), VALUE(string, TEXT(name))
 #define ENTRY(pair) VALUE(dict_entry, 3), pair
 #define POWER VALUE(string, TEXT("org.example.Power"))
 
@@ -435,6 +436,65 @@ static void each_change_sends_one_signal(void) {
   CHECK(stop_service() == 0);
 }
 
+static void configure_passes_over_model_and_checks_each_value_of_a_repeated_key(void) {
+  buswire_Header configure = call_of(TEXT("Configure"), TEXT("a{sv}"));
+  start_service();
+  send_message(connection, configure, NODES(VALUE(array, 4), ENTRY(MODEL("Other"))));
+  CHECK(gets_an_empty_reply());
+  send_message(connection, configure, NODES(VALUE(array, 8), ENTRY(LIMIT(101)), ENTRY(LIMIT(50))));
+  CHECK(gets_invalid_args());
+  send_message(connection, configure, NODES(VALUE(array, 8), ENTRY(LIMIT(80)), ENTRY(LIMIT(0))));
+  check_that_it_signals(NODES(POWER, VALUE(array, 4), ENTRY(LIMIT(0)), VALUE(array, 0)));
+  CHECK(gets_an_empty_reply());
+  CHECK(check_that_it_answers() == 0);
+  CHECK(stop_service() == 0);
+}
+
+static int64_t measured_size(uint32_t index, int first, int second) {
+  buswire_Header call = call_of(TEXT("MeasureFirmware"), TEXT("h"));
+  call.descriptor_count = 2;
+  buswire_U8List bytes = must_encode(call, NODES(VALUE(descriptor, index)));
+  send_with(connection, bytes_of(bytes), (int[]){first, second}, 2);
+  buswire_drop_U8List(&bytes);
+
+  buswire_Message reply = must_decode(receive_message(connection));
+  CHECK(same_bytes(reply.header.signature, TEXT("x")));
+  int64_t size = reply.values.data[0].int64;
+  buswire_drop_Message(&reply);
+  return size;
+}
+
+static void it_measures_the_descriptor_that_the_call_names(void) {
+  start_service();
+  int file = memfd_create("firmware", MFD_CLOEXEC);
+  CHECK(write(pipe_ends[1], "123", 3) == 3 && write(file, "12345", 5) == 5);
+  CHECK(measured_size(1, pipe_ends[0], file) == 5);
+  CHECK(measured_size(0, pipe_ends[0], file) == 0);
+  CHECK(close(file) == 0 && stop_service() == 0);
+}
+
+static void a_call_that_names_a_missing_descriptor_is_refused_and_logged(void) {
+  CHECK(pipe2(log_ends, O_CLOEXEC) == 0);
+  start_service_with(log_to_this_test);
+
+  // The library won't write this, so a number's type is changed. The signature is the last field.
+  buswire_U8List call = must_encode(call_of(TEXT("MeasureFirmware"), TEXT("u")), NODES(VALUE(uint32, 0)));
+  *(uint8_t *)memrchr(call.data, 'u', call.size) = 'h';
+  send_bytes(connection, bytes_of(call));
+  buswire_drop_U8List(&call);
+
+  buswire_Message reply = must_decode(receive_message(connection));
+  CHECK(same_bytes(reply.header.error_name.value, TEXT("org.freedesktop.DBus.Error.InvalidArgs")));
+  CHECK(same_bytes(reply.values.data[0].string, TEXT("That call is malformed.")));
+  buswire_drop_Message(&reply);
+  CHECK(stop_service() == 0);
+
+  char logged[1024] = "";
+  CHECK(close(log_ends[1]) == 0 && read(log_ends[0], logged, sizeof logged - 1) > 0 && close(log_ends[0]) == 0);
+  CHECK(strstr(logged, "power: refused: the message names a descriptor that wasn't supplied") == logged);
+  CHECK(strchr(logged, '\n') == logged + strlen(logged) - 1);
+}
+
 // RequestName's results are 1 to 4, and only 1 grants the name. Here 0 stands for an error.
 static void send_answer(buswire_Bytes sender, uint32_t serial, uint32_t result) {
   buswire_Header answer = method_return(result == 0 ? TEXT("") : TEXT("u"));
@@ -486,6 +546,9 @@ int main(int argc, char **argv) {
   no_log_stops_it_from_serving_or_from_exiting();
   a_log_gets_every_line_whenever_it_is_read();
   each_change_sends_one_signal();
+  configure_passes_over_model_and_checks_each_value_of_a_repeated_key();
+  it_measures_the_descriptor_that_the_call_names();
+  a_call_that_names_a_missing_descriptor_is_refused_and_logged();
   it_fails_just_if_the_bus_itself_withholds_its_name();
   once_it_has_its_name_no_answer_ends_it();
 }
