@@ -1,163 +1,23 @@
-// A small power service, org.example.Power, on the bus whose socket is its argument. It keeps the
-// socket and the descriptors, and leaves every message's bytes to the library. A real service would
-// also ask its access policy about each call's sender, at the top of `carry_out`.
+// A small power service, org.example.Power, on the bus whose socket is its argument. It shows how a
+// daemon uses the library: it describes its object, decodes and routes each call, and answers its
+// tasks. A real service would also ask its access policy about each call's sender, at the top of
+// `carry_out`.
+//
+// The headers beside this file have what any daemon needs, and know nothing of this one. They hold
+// their own code and state, so include them in just one file.
 #define _GNU_SOURCE
-#include <errno.h>
 #include <fcntl.h>
-#include <poll.h>
-#include <pthread.h>
-#include <semaphore.h>
-#include <signal.h>
-#include <stdarg.h>
-#include <stdio.h>
 #include <stdlib.h>
 #include <string.h>
-#include <sys/socket.h>
 #include <sys/stat.h>
-#include <sys/un.h>
-#include <time.h>
-#include <unistd.h>
+#include "bus.h"
 #include "buswire.h"
-
-// Linux passes at most 253 descriptors at a time.
-enum { MAX_VALUES = 1024, MAX_DESCRIPTORS = 253 };
-enum { MAX_CHARGE_LIMIT = 100 };
-
-#define VALUE(type, ...) ((buswire_Value){.kind = buswire_Value_##type, .type = __VA_ARGS__})
-#define VALUES(...) \
-  ((buswire_ValueSlice){(buswire_Value[]){__VA_ARGS__}, sizeof((buswire_Value[]){__VA_ARGS__}) / sizeof(buswire_Value)})
-#define NO_VALUES ((buswire_ValueSlice){NULL, 0})
-#define NEXT_ENVELOPE (&(buswire_Envelope){.serial = next_serial()})
-
-typedef struct { uint32_t charge_limit; bool saves_power; } Settings;
-typedef struct { int items[MAX_DESCRIPTORS]; uint32_t count; } Descriptors;
-
-static int bus;
-static uint32_t last_serial, name_request_serial;
-static Settings settings = {.charge_limit = 100};
-
-static buswire_Bytes text(const char *string) { return (buswire_Bytes){(const uint8_t *)string, strlen(string)}; }
-static buswire_BytesOrNone some(const char *string) { return (buswire_BytesOrNone){true, text(string)}; }
-
-static bool equals(buswire_Bytes bytes, const char *string) {
-  return bytes.size == strlen(string) && (bytes.size == 0 || memcmp(bytes.data, string, bytes.size) == 0);
-}
-
-static uint32_t next_serial(void) { return last_serial = last_serial % UINT32_MAX + 1; }
-
-// ---- Waits ----
-
-// While it waits for one client's sake, it answers no other.
-enum { LONGEST_WAIT_NS = 1000000 };
-
-static void do_nothing(int signal_number) { (void)signal_number; }
-
-static void allow_interruptions(void) {
-  sigaction(SIGRTMIN, &(struct sigaction){.sa_handler = do_nothing}, NULL);
-  sigset_t signals;
-  sigemptyset(&signals);
-  sigaddset(&signals, SIGRTMIN);
-  pthread_sigmask(SIG_UNBLOCK, &signals, NULL);
-}
-
-// Cuts this thread's waits short until the timer is deleted. Returns false if there's no timer to be had.
-static bool start_interrupting(timer_t *timer) {
-  struct sigevent event = {.sigev_notify = SIGEV_THREAD_ID, .sigev_signo = SIGRTMIN, ._sigev_un._tid = gettid()};
-  if (timer_create(CLOCK_MONOTONIC, &event, timer) < 0) return false;
-  struct timespec period = {.tv_nsec = LONGEST_WAIT_NS};
-  timer_settime(*timer, 0, &(struct itimerspec){period, period}, NULL);
-  return true;
-}
-
-// ---- The log ----
-
-// Any client can cause a line in the log, so a log that can't be written mustn't stop the service.
-static void prepare_log(void) {
-  signal(SIGPIPE, SIG_IGN);
-  signal(SIGXFSZ, SIG_IGN);
-  signal(SIGTTOU, SIG_IGN);
-
-  // Otherwise the bus's socket or a caller's descriptor could take the log's number.
-  for (int standard = STDIN_FILENO; standard <= STDERR_FILENO; standard++) {
-    if (fcntl(standard, F_GETFD) < 0 && open("/dev/null", O_RDWR) < 0) exit(1);
-  }
-}
-
-// Drops the line if the log has no room. O_NONBLOCK would change the log for all who share it.
-__attribute__((format(printf, 1, 2))) static void log_line(const char *format, ...) {
-  char line[256];
-  va_list arguments;
-  va_start(arguments, format);
-  vsnprintf(line, sizeof line, format, arguments);
-  va_end(arguments);
-
-  // poll calls a log full before it is, so it's only asked after a failure, or if a write can't be cut short.
-  static bool has_failed;
-  timer_t timer;
-  bool has_timer = start_interrupting(&timer);
-  if ((has_timer && !has_failed) || poll(&(struct pollfd){.fd = STDERR_FILENO, .events = POLLOUT}, 1, 0) > 0) {
-    has_failed = dprintf(STDERR_FILENO, "%s: %s\n", program_invocation_short_name, line) < 0;
-  }
-  if (has_timer) timer_delete(timer);
-}
-
-#define QUIT(code, ...) (log_line(__VA_ARGS__), exit(code))
-
-static void log_refusal(buswire_Refusal refusal) {
-  buswire_Text why = buswire_Refusal_describe(&refusal);
-  log_line("refused: %.*s", (int)why.size, why.data);
-  buswire_drop_Text(&why);
-}
-
-// ---- Descriptors ----
-
-static pthread_attr_t closer_settings;
-static sem_t closed;
-
-static void prepare_closers(void) {
-  pthread_attr_init(&closer_settings);
-  pthread_attr_setdetachstate(&closer_settings, PTHREAD_CREATE_DETACHED);
-  pthread_attr_setstacksize(&closer_settings, 1 << 17);
-  sem_init(&closed, 0, 0);
-}
-
-// A descriptor's sender decides how long closing it takes. It may be a socket that lingers, one with
-// such a socket in its queue, a pipe that the sender keeps locked, or a file of its own file system.
-static void *close_descriptor(void *number) {
-  int descriptor = (int)(intptr_t)number;
-  timer_t timer;
-  bool has_timer = start_interrupting(&timer);
-
-  // The last close may be the bus's, and nobody is answered while that waits.
-  setsockopt(descriptor, SOL_SOCKET, SO_LINGER, &(struct linger){0}, sizeof(struct linger));
-  close(descriptor);
-  if (has_timer) timer_delete(timer);
-  sem_post(&closed);
-  return NULL;
-}
-
-// Not every close can be interrupted, so each gets a thread, which is left behind if it's slow.
-static void close_descriptors(const Descriptors *descriptors) {
-  if (descriptors->count == 0) return;
-  struct timespec deadline;
-  clock_gettime(CLOCK_MONOTONIC, &deadline);
-  deadline.tv_sec += (deadline.tv_nsec + LONGEST_WAIT_NS) / 1000000000;
-  deadline.tv_nsec = (deadline.tv_nsec + LONGEST_WAIT_NS) % 1000000000;
-
-  while (sem_trywait(&closed) == 0) {}  // Those were left behind earlier.
-  for (uint32_t i = 0; i < descriptors->count; i++) {
-    void *number = (void *)(intptr_t)descriptors->items[i];
-    pthread_t closer;
-    if (pthread_create(&closer, &closer_settings, close_descriptor, number) != 0) close_descriptor(number);
-    sem_clockwait(&closed, CLOCK_MONOTONIC, &deadline);
-  }
-}
+#include "descriptors.h"
+#include "log.h"
+#include "shorthand.h"
+#include "waits.h"
 
 // ---- The description ----
-
-#define COUNT(array) (sizeof(array) / sizeof *(array))
-#define LIST(array) {.data = array, .size = COUNT(array)}
-#define TEXT(literal) {.data = (uint8_t *)(literal), .size = sizeof(literal) - 1}
 
 enum { GET_SETTINGS, CONFIGURE, MEASURE_FIRMWARE };
 static buswire_Method methods[] = {
@@ -192,111 +52,14 @@ static void describe_service(void) {
   service = checked.ok;
 }
 
-// ---- The socket ----
-
-static void send_bytes(const uint8_t *data, size_t size) {
-  while (size > 0) {
-    ssize_t sent = send(bus, data, size, MSG_NOSIGNAL);
-    if (sent < 0) QUIT(1, "send: %m");
-    data += sent;
-    size -= (size_t)sent;
-  }
-}
-
-static void send_message(buswire_U8ListOrRefusal message) {
-  if (message.kind == buswire_U8ListOrRefusal_failed) {
-    log_refusal(message.failed);
-    return;
-  }
-  send_bytes(message.ok.data, message.ok.size);
-  buswire_drop_U8List(&message.ok);
-}
-
-// Reads exactly `size` bytes, so that the descriptors which come with them are never a later
-// message's. Returns false if the bus has gone.
-static bool receive(uint8_t *into, size_t size, Descriptors *descriptors) {
-  while (size > 0) {
-    union { struct cmsghdr aligned; char bytes[CMSG_SPACE(sizeof descriptors->items)]; } control;
-    struct msghdr packet = {.msg_iov = &(struct iovec){into, size}, .msg_iovlen = 1,
-                            .msg_control = &control, .msg_controllen = sizeof control};
-    ssize_t received = recvmsg(bus, &packet, MSG_CMSG_CLOEXEC);
-    if (received < 0) QUIT(1, "recvmsg: %m");
-    if (received == 0) return false;
-
-    struct cmsghdr *rights = CMSG_FIRSTHDR(&packet);
-    if (rights && rights->cmsg_level == SOL_SOCKET && rights->cmsg_type == SCM_RIGHTS) {
-      size_t count = (rights->cmsg_len - CMSG_LEN(0)) / sizeof(int);
-      if (count > MAX_DESCRIPTORS - descriptors->count) QUIT(1, "the bus sent too many descriptors");
-      memcpy(descriptors->items + descriptors->count, CMSG_DATA(rights), count * sizeof(int));
-      descriptors->count += (uint32_t)count;
-    }
-    into += received;
-    size -= (size_t)received;
-  }
-  return true;
-}
-
-static void receive_rest(uint8_t *into, size_t size, Descriptors *descriptors) {
-  if (!receive(into, size, descriptors)) QUIT(1, "the bus left partway through a message");
-}
-
-static void call_bus(const char *member, const char *signature, buswire_ValueSlice values) {
-  buswire_Header header = {
-    .kind = buswire_Kind_method_call,
-    .serial = next_serial(),
-    .destination = some("org.freedesktop.DBus"),
-    .path = some("/org/freedesktop/DBus"),
-    .interface = some("org.freedesktop.DBus"),
-    .member = some(member),
-    .signature = text(signature),
-  };
-  send_message(buswire_encode(&header, values));
-}
-
-static void await_line(const char *start) {
-  Descriptors none = {0};
-  for (uint8_t letter = 0; letter != '\n';) {
-    if (!receive(&letter, 1, &none) || (*start && letter != *start++)) QUIT(1, "the bus refused the connection");
-  }
-}
-
-static void join_bus(const char *path) {
-  struct sockaddr_un address = {.sun_family = AF_UNIX};
-  if (strlen(path) >= sizeof address.sun_path) QUIT(1, "the socket's path is too long");
-  strcpy(address.sun_path, path);
-  bus = socket(AF_UNIX, SOCK_STREAM | SOCK_CLOEXEC, 0);
-  if (bus < 0 || connect(bus, (struct sockaddr *)&address, sizeof address) < 0) QUIT(1, "%s: %m", path);
-
-  static const uint8_t greeting[] = "\0AUTH EXTERNAL\r\nDATA\r\nNEGOTIATE_UNIX_FD\r\nBEGIN\r\n";
-  send_bytes(greeting, sizeof greeting - 1);
-  await_line("DATA");
-  await_line("OK");
-  await_line("AGREE_UNIX_FD");
-  call_bus("Hello", "", NO_VALUES);
-  enum { DO_NOT_QUEUE = 4 };
-  call_bus("RequestName", "su", VALUES(VALUE(string, text("org.example.Power")), VALUE(uint32, DO_NOT_QUEUE)));
-  name_request_serial = last_serial;
-}
-
-// Any client can send a reply with the right serial, but only the bus has this name.
-static bool answers_name_request(const buswire_Header *header) {
-  return (header->kind == buswire_Kind_method_return || header->kind == buswire_Kind_error)
-    && header->reply_serial.value == name_request_serial
-    && header->sender.is_some && equals(header->sender.value, "org.freedesktop.DBus");
-}
-
-static void require_name(const buswire_Message *answer) {
-  enum { PRIMARY_OWNER = 1 };
-  bool is_granted = answer->header.kind == buswire_Kind_method_return && equals(answer->header.signature, "u")
-    && answer->values.data[0].uint32 == PRIMARY_OWNER;
-  if (!is_granted) QUIT(1, "the bus didn't grant the name org.example.Power");
-  name_request_serial = 0;  // No reply has this. The request's own comes round again when the serials wrap.
-}
-
 // ---- Replies ----
 
+#define NEXT_ENVELOPE (&(buswire_Envelope){.serial = next_serial()})
+
+// A reply that couldn't be built is logged even if the caller wants none, so that the fault shows.
 static void reply(const buswire_Header *call, buswire_U8ListOrRefusal message) {
-  if (buswire_expects_reply(call) || message.kind == buswire_U8ListOrRefusal_failed) send_message(message);
+  if (message.kind == buswire_U8ListOrRefusal_failed) log_refusal(message.failed);
+  else if (buswire_expects_reply(call)) send_message(message);
   else buswire_drop_U8List(&message.ok);
 }
 
@@ -315,6 +78,11 @@ static void refuse_setting(const buswire_Header *call) {
 }
 
 // ---- The properties ----
+
+enum { MAX_CHARGE_LIMIT = 100 };
+
+typedef struct { uint32_t charge_limit; bool saves_power; } Settings;
+static Settings settings = {.charge_limit = 100};
 
 static buswire_Value value_of(int64_t property) {
   switch (property) {
@@ -375,6 +143,7 @@ static void configure(const buswire_Header *call, buswire_ValueList values) {
     buswire_Bytes name = values.data[entry + 1].string;
     const buswire_Value *value = &values.data[entry + 3];  // This is inside the variant.
     if (equals(name, "ChargeLimit")) {
+      // A key may be repeated, and `change_settings` only sees its last value, so each is checked here.
       is_valid = value->kind == buswire_Value_uint32 && value->uint32 <= MAX_CHARGE_LIMIT;
       if (is_valid) wanted.charge_limit = value->uint32;
     } else if (equals(name, "SavesPower")) {
@@ -434,6 +203,10 @@ static void answer(const buswire_Message *call, const Descriptors *descriptors) 
   else if (buswire_expects_reply(&call->header)) send_bytes(route.ok.reply.data, route.ok.reply.size);
   buswire_drop_Route(&route.ok);
 }
+
+// ---- Messages ----
+
+enum { MAX_VALUES = 1024 };
 
 // Without an answer, the caller would wait until it timed out.
 static void refuse(buswire_Bytes bytes, uint32_t descriptor_count, buswire_Reason reason) {
@@ -503,6 +276,6 @@ int main(int argc, char **argv) {
   prepare_closers();
   if (argc != 2) QUIT(2, "usage: power BUS_SOCKET");
   describe_service();
-  join_bus(argv[1]);
+  join_bus(argv[1], "org.example.Power");
   while (serve()) {}
 }
