@@ -99,7 +99,7 @@ hosts/c/demo.sh dist/power
 
 **Its bus** needs a `max_incoming_bytes` that's well above its `max_outgoing_bytes`, as in hosts/c/bus.conf. dbus-daemon counts unread replies against the service, and stops reading from it at that first limit. By default the two are equal, so one connection that leaves about 70,000 replies to Introspect unread silences any service until it goes. With bus.conf it would take eight such connections. A client can also hang dbus-daemon 1.14 itself, by addressing a lingering socket to a name that nobody has, and no service can prevent that.
 
-test/power.sh builds and runs that and the demo's other tests. test/hosts.sh runs the library's C tests, which need libdbus and expat, and prints timings too. On the machine that this was written on, a call of 216 bytes takes about 0.3 µs to decode or encode, and a 64 MiB dictionary of 17 million values takes about a second to decode.
+test/power.sh builds and runs that and the demo's other tests. test/library.sh runs the library's C tests, which need libdbus and expat, and prints timings too. On the machine that this was written on, a call of 216 bytes takes about 0.3 µs to decode or encode, and a 64 MiB dictionary of 17 million values takes about a second to decode.
 
 ## What's proved
 src/standard/ writes out the D-Bus standard's rules, with the choices in NOTES.md. It has its own grammar, alignments and limits, and the only code of the library's that it calls is `Value_descendants`. "Well formed" below means by those rules, and a bus may be stricter: dbus-daemon disconnects whoever sends a path or an interface that merely starts with a reserved one. The claims are in buswire.stet and proved.stet, and hold for every input.

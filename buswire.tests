@@ -54,7 +54,7 @@ test "a damaged body is refused, or is exactly the encoding of what's returned" 
   }
 }
 
-// Only C can see a NaN's bits, so test/interface.c checks those.
+// Only C can see a NaN's bits, so test/library/interface.c checks those.
 test "a float keeps its bits, and a NaN stays a NaN" {
   bits: u64 = each(1, 0x8000_0000_0000_0000, 0xfff0_0000_0000_0000, 0xfff0_0000_0000_0001)
   var bytes = encode(signal(:big, "d"), [:float64(0.0)])

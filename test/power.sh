@@ -1,6 +1,7 @@
 #!/bin/sh
 set -eu
-# Builds the demo and runs its tests. It has a folder of its own, since hosts.sh runs at the same time.
+# Builds the demo and runs its tests, which are in test/power/. It builds in a folder of its own, since
+# library.sh runs at the same time.
 
 out=dist/demo
 stet release --no-tests --lib c buswire.stet -o $out/c
@@ -22,9 +23,9 @@ expect_exit '2 power: usage: power BUS_SOCKET' one two
 expect_exit "1 power: the socket's path is too long" "$(printf %0108d 0)"
 expect_exit '1 power: nope: No such file or directory' nope
 
-compile test/service.c -o $out/service
+compile test/power/service.c -o $out/service
 $out/service $out/power $out/bus
 
-compile test/power_with_serials.c -o $out/power_with_serials
-compile test/clients.c -o $out/clients
-$out/clients $out/power_with_serials hosts/c/bus.conf $out
+compile test/power/with_serials.c -o $out/power_with_serials
+compile test/power/real_bus.c -o $out/real_bus
+$out/real_bus $out/power_with_serials hosts/c/bus.conf $out

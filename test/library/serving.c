@@ -1,6 +1,6 @@
 // Tests what only the built library shows of a service: its memory, its threads and its largest inputs.
 #include <pthread.h>
-#include "check.h"
+#include "../check.h"
 
 static const buswire_Envelope envelope = {.serial = 2};
 static const buswire_InterfacePosition first_interface = {0, 0};

@@ -2,7 +2,7 @@
 #pragma once
 #include <sys/socket.h>
 #include <sys/un.h>
-#include "check.h"
+#include "../check.h"
 
 enum { MOST_DESCRIPTORS_AT_ONCE = 253 };  // This is Linux's limit.
 

@@ -1,6 +1,6 @@
 // Plays the clients of hosts/c/power.c on a real bus, where one of them tries to stop it for the others.
-// Usage: clients PATH_OF_THE_SERVICE PATH_OF_BUS_CONF FOLDER_FOR_A_SOCKET
-// The service is built from power_with_serials.c.
+// Usage: real_bus PATH_OF_THE_SERVICE PATH_OF_BUS_CONF FOLDER_FOR_A_SOCKET
+// The service is built from with_serials.c.
 #define _GNU_SOURCE
 #include <fcntl.h>
 #include <signal.h>

@@ -1,6 +1,6 @@
 // The demo, with a way for a test to skip ahead in its serials, which would otherwise take hours to wrap.
 // SIGUSR1's value becomes the last one used.
-#include "../hosts/c/power.c"
+#include "../../hosts/c/power.c"
 
 static void skip_serials(int signal_number, siginfo_t *sent, void *context) {
   (void)signal_number, (void)context;

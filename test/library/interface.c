@@ -1,7 +1,7 @@
 // Tests what only the built library shows: how values cross to C, its stack, and its largest inputs.
 #include <endian.h>
 #include <pthread.h>
-#include "check.h"
+#include "../check.h"
 
 static bool says(buswire_Refusal refusal, const char *expected) {
   buswire_Text text = buswire_Refusal_describe(&refusal);

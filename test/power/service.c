@@ -9,7 +9,7 @@
 #include <sys/wait.h>
 #include <unistd.h>
 #include "lingering.h"
-#include "random_message.h"
+#include "../random_message.h"
 
 enum { USUAL_DESCRIPTOR_LIMIT = 1024 };
 

@@ -1,6 +1,6 @@
 // Checks that a help text is accepted just when expat, a conforming XML parser, reads it as one
 // comment, and that expat then reads Introspect's XML too.
-#include "check.h"
+#include "../check.h"
 
 // The part of expat that's used here, so that its headers needn't be installed.
 typedef struct Parser Parser;

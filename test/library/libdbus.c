@@ -2,8 +2,8 @@
 // accept the same ones and find the same fields and values in them.
 #include <endian.h>
 #include <unistd.h>
-#include "check.h"
-#include "random_message.h"
+#include "../check.h"
+#include "../random_message.h"
 
 // The part of libdbus that's used here, so that its headers needn't be installed.
 typedef struct DBusMessage DBusMessage;
