@@ -24,8 +24,11 @@ expect_exit "1 power: the socket's path is too long" "$(printf %0108d 0)"
 expect_exit '1 power: nope: No such file or directory' nope
 
 compile test/power/service.c -o $out/service
-$out/service $out/power $out/bus
-
 compile test/power/with_serials.c -o $out/power_with_serials
 compile test/power/real_bus.c -o $out/real_bus
-$out/real_bus $out/power_with_serials hosts/c/bus.conf $out
+
+# Each of these makes its bus's socket in the folder that it runs in.
+config=$PWD/hosts/c/bus.conf
+cd $out
+./service ./power
+./real_bus ./power_with_serials "$config"

@@ -1,8 +1,9 @@
 // Writes random messages without the library's encoder, so they have what it never writes: header
 // fields in any order, unknown and missing fields, and nesting on both sides of each limit.
+#pragma once
 #include "check.h"
 
-enum { MAX_DESCRIPTORS = 3 };
+enum { MOST_DRAFT_DESCRIPTORS = 3 };  // A few are enough to have indexes in and out of range.
 
 typedef struct {
   uint8_t bytes[1 << 16];
@@ -179,7 +180,7 @@ static void put_fields(Draft *draft, const char *body_types) {
 static void write_random_message(Draft *draft) {
   draft->size = draft->too_deep_array = 0;
   draft->is_big = one_in(2);
-  draft->descriptors = one_in(2) ? 0 : 1 + random() % MAX_DESCRIPTORS;
+  draft->descriptors = one_in(2) ? 0 : 1 + random() % MOST_DRAFT_DESCRIPTORS;
   char types[256];
   random_types(draft, types, random() % 4);
 

@@ -32,8 +32,7 @@ static bool has_one_comment(buswire_Bytes xml, size_t help_size) {
 }
 
 static void check_introspection(const buswire_Service *service, size_t help_size) {
-  buswire_Message call = {.header = {.kind = buswire_Kind_method_call, .serial = 7, .path = {true, TEXT("/")},
-                                     .member = {true, TEXT("Introspect")}}};
+  buswire_Message call = {.header = call_of(TEXT("/"), TEXT("Introspect"), TEXT(""))};
   buswire_RouteOrRefusal route = buswire_route(service, &call, 2);
   CHECK(route.kind == buswire_RouteOrRefusal_ok && route.ok.kind == buswire_Route_reply);
   buswire_Message reply = must_decode(route.ok.reply);

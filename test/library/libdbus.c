@@ -42,10 +42,10 @@ DBusMessage *_dbus_message_loader_pop_message(DBusMessageLoader *);
 void _dbus_message_loader_unref(DBusMessageLoader *);
 
 // libdbus gives a copy of a descriptor, and not its index. So each file's position is its index.
-static int files[MAX_DESCRIPTORS];
+static int files[MOST_DRAFT_DESCRIPTORS];
 
 static void open_files(void) {
-  for (int i = 0; i < MAX_DESCRIPTORS; i++) {
+  for (int i = 0; i < MOST_DRAFT_DESCRIPTORS; i++) {
     FILE *file = tmpfile();
     CHECK(file);
     files[i] = fileno(file);
@@ -362,7 +362,7 @@ static void compare_random_messages(void) {
   for (int round = 0; round < ROUNDS; round++) {
     write_random_message(&draft);
     int changes = damage(draft.bytes, draft.size);
-    uint32_t supplied = one_in(8) ? random() % (MAX_DESCRIPTORS + 1) : draft.descriptors;
+    uint32_t supplied = one_in(8) ? random() % (MOST_DRAFT_DESCRIPTORS + 1) : draft.descriptors;
     draft.has_its_descriptors = changes == 0 && supplied >= draft.descriptors;
     accepted += compare((buswire_Bytes){draft.bytes, draft.size}, supplied);
   }
@@ -370,27 +370,24 @@ static void compare_random_messages(void) {
   CHECK(accepted > ROUNDS / 8);
 }
 
-#define COMPARE(signature, ...) \
-  compare_damaged_copies(TEXT(signature), (buswire_Value[]){__VA_ARGS__}, COUNT(((buswire_Value[]){__VA_ARGS__})))
-
 int main(void) {
-  COMPARE("ybnqiuxtdsog",
+  compare_damaged_copies(TEXT("ybnqiuxtdsog"), NODES(
     VALUE(byte, 1), VALUE(boolean, true), VALUE(int16, -2), VALUE(uint16, 3), VALUE(int32, -4), VALUE(uint32, 5),
     VALUE(int64, -6), VALUE(uint64, 7), VALUE(float64, 8.5),
-    VALUE(string, TEXT("é€🔋")), VALUE(object_path, TEXT("/a/b")), VALUE(signature, TEXT("a{s(ai)}")));
+    VALUE(string, TEXT("é€🔋")), VALUE(object_path, TEXT("/a/b")), VALUE(signature, TEXT("a{s(ai)}"))));
 
-  COMPARE("a{sv}",
+  compare_damaged_copies(TEXT("a{sv}"), NODES(
     VALUE(array, 10),
       VALUE(dict_entry, 3), VALUE(string, TEXT("a")), VALUE(variant, {TEXT("ay"), 1}), VALUE(bytes, TEXT("xyz")),
       VALUE(dict_entry, 5), VALUE(string, TEXT("")), VALUE(variant, {TEXT("v"), 3}),
-        VALUE(variant, {TEXT("ab"), 2}), VALUE(array, 1), VALUE(boolean, false));
+        VALUE(variant, {TEXT("ab"), 2}), VALUE(array, 1), VALUE(boolean, false)));
 
-  COMPARE("aaxa(yq)",
+  compare_damaged_copies(TEXT("aaxa(yq)"), NODES(
     VALUE(array, 3), VALUE(array, 0), VALUE(array, 1), VALUE(int64, 0),
-    VALUE(array, 3), VALUE(structure, 2), VALUE(byte, 0), VALUE(uint16, 0));
+    VALUE(array, 3), VALUE(structure, 2), VALUE(byte, 0), VALUE(uint16, 0)));
 
   // Zeros fit many types, so a damaged signature often still describes this body.
-  COMPARE("a(ii)a{yay}au", VALUE(array, 0), VALUE(array, 0), VALUE(array, 0));
+  compare_damaged_copies(TEXT("a(ii)a{yay}au"), NODES(VALUE(array, 0), VALUE(array, 0), VALUE(array, 0)));
 
   open_files();
   compare_random_messages();

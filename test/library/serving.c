@@ -18,9 +18,8 @@ static buswire_Service with_properties(buswire_Property *properties, size_t coun
   return must_describe(&(buswire_Object){NAME("/"), {&interface, 1, 0}}, 1);
 }
 
-static buswire_Message call_of(buswire_Bytes path, buswire_Bytes member) {
-  return (buswire_Message){
-    .header = {.kind = buswire_Kind_method_call, .serial = 7, .path = {true, path}, .member = {true, member}}};
+static buswire_Message bare_call(buswire_Bytes path, buswire_Bytes member) {
+  return (buswire_Message){.header = call_of(path, member, TEXT(""))};
 }
 
 static buswire_Route must_route(const buswire_Service *service, buswire_Message call) {
@@ -47,9 +46,9 @@ static void bad_text_is_refused_without_stopping(void) {
 
 static void *route_many_calls(void *service) {
   for (int round = 0; round < 100000; round++) {
-    buswire_Route route = must_route(service, call_of(TEXT("/a"), TEXT("Stop")));
+    buswire_Route route = must_route(service, bare_call(TEXT("/a"), TEXT("Stop")));
     CHECK(route.kind == buswire_Route_task && route.task.kind == buswire_Task_run);
-    route = must_route(service, call_of(TEXT("/"), TEXT("Introspect")));
+    route = must_route(service, bare_call(TEXT("/"), TEXT("Introspect")));
     CHECK(route.kind == buswire_Route_reply);
     buswire_drop_Route(&route);
   }
@@ -98,12 +97,12 @@ static void many_objects(void) {
   double start = now();
   buswire_Service service = must_describe(objects, MANY);
   printf("%d objects: checked in %.0f ms", MANY, (now() - start) * 1e3);
-  printf(", listed in %.0f ms", time_route(&service, call_of(TEXT("/a"), TEXT("Introspect")), MANY * 20));
+  printf(", listed in %.0f ms", time_route(&service, bare_call(TEXT("/a"), TEXT("Introspect")), MANY * 20));
 
   buswire_Bytes longest = {malloc(buswire_max_array_size - 100), buswire_max_array_size - 100};
   CHECK(longest.data);
   memcpy(memset((uint8_t *)longest.data, '1', longest.size), "/a/", 3);
-  printf(", searched for the longest path in %.1f ms\n", time_route(&service, call_of(longest, TEXT("Ping")), 0));
+  printf(", searched for the longest path in %.1f ms\n", time_route(&service, bare_call(longest, TEXT("Ping")), 0));
   free((uint8_t *)longest.data);
   buswire_drop_Service(&service);
 }
@@ -121,7 +120,7 @@ static void many_properties(void) {
 
   double start = now();
   buswire_Service service = with_properties(properties, MANY);
-  buswire_Message call = call_of(TEXT("/"), TEXT("Introspect"));
+  buswire_Message call = bare_call(TEXT("/"), TEXT("Introspect"));
   buswire_ValueSlice all = {values, MANY};
   time_route(&service, call, MANY * 50);
   CHECK(size_of(buswire_encode_properties(&service, &call.header, &first_interface, &envelope, all)) > MANY * 16);
@@ -144,7 +143,7 @@ static void the_most_help(void) {
   double start = now();
   buswire_Service service = with_properties(properties, FITTING);
   printf("%d of the longest help texts: checked in %.0f ms", FITTING, (now() - start) * 1e3);
-  buswire_Message call = call_of(TEXT("/"), TEXT("Introspect"));
+  buswire_Message call = bare_call(TEXT("/"), TEXT("Introspect"));
   printf(", listed in %.0f ms\n", time_route(&service, call, FITTING * (sizeof help + 50)));
   buswire_drop_Service(&service);
 
@@ -161,7 +160,7 @@ static void the_limits_on_size_are_for_the_finished_message(void) {
   CHECK(values);
   for (size_t i = 1; i <= COUNT; i++) values[i] = VALUE(uint64, i);
   buswire_Service service = with_properties(&(buswire_Property){.name = NAME("P"), .signature = NAME("at")}, 1);
-  buswire_Header call = call_of(TEXT("/"), TEXT("Get")).header;
+  buswire_Header call = call_of(TEXT("/"), TEXT("Get"), TEXT("ss"));
 
   double start = now();
   values[0] = VALUE(array, COUNT);
@@ -186,9 +185,8 @@ static uint8_t zeros[buswire_max_array_size];
 // Sends a Set through `encode` and `decode`. Returns true for the task, and false for LimitsExceeded.
 static bool is_set(const buswire_Service *service, buswire_ByteOrder order, buswire_Bytes path, buswire_Bytes name,
                    buswire_Bytes signature, buswire_ValueSlice value) {
-  buswire_Header header = call_of(path, TEXT("Set")).header;
+  buswire_Header header = call_of(path, TEXT("Set"), TEXT("ssv"));
   header.order = order;
-  header.signature = TEXT("ssv");
   buswire_Value *values = malloc((3 + value.size) * sizeof *values);
   CHECK(values);
   values[0] = VALUE(string, TEXT(""));
@@ -215,7 +213,7 @@ static bool is_set(const buswire_Service *service, buswire_ByteOrder order, busw
 }
 
 static buswire_U8ListOrRefusal get_all(const buswire_Service *service, buswire_ValueSlice values) {
-  buswire_Header call = call_of(TEXT("/"), TEXT("GetAll")).header;
+  buswire_Header call = call_of(TEXT("/"), TEXT("GetAll"), TEXT("s"));
   return buswire_encode_properties(service, &call, &first_interface, &envelope, values);
 }
 

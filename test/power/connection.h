@@ -6,8 +6,6 @@
 
 enum { MOST_DESCRIPTORS_AT_ONCE = 253 };  // This is Linux's limit.
 
-#define NODES(...) (buswire_Value[]){__VA_ARGS__}, COUNT(((buswire_Value[]){__VA_ARGS__}))
-
 static inline struct sockaddr_un address_of(const char *path) {
   struct sockaddr_un address = {.sun_family = AF_UNIX};
   CHECK(strlen(path) < sizeof address.sun_path);

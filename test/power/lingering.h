@@ -1,16 +1,8 @@
-// Sockets whose last close waits for a minute, and counts of what a process holds.
+// Sockets whose last close waits for a minute.
 #pragma once
-#include <dirent.h>
 #include <netinet/in.h>
 #include <unistd.h>
 #include "connection.h"
-
-// Waits for up to ten seconds.
-#define CHECK_SOON(condition) \
-  do { \
-    for (double end = now() + 10; !(condition) && now() < end;) usleep(1000); \
-    CHECK(condition); \
-  } while (0)
 
 // Closing this ends the wait of every socket that's connected to it.
 static inline int listener_that_never_reads(void) {
@@ -41,17 +33,3 @@ static inline void give_away(int connection, buswire_Bytes bytes, int descriptor
   CHECK(close(descriptor) == 0);
   send_bytes(connection, (buswire_Bytes){bytes.data + bytes.size - 1, 1});
 }
-
-static inline int entries_in(pid_t process, const char *folder) {
-  char path[64];
-  snprintf(path, sizeof path, "/proc/%d/%s", process, folder);
-  DIR *entries = opendir(path);
-  CHECK(entries);
-  int count = 0;
-  for (struct dirent *entry; (entry = readdir(entries));) count += entry->d_name[0] != '.';
-  closedir(entries);
-  return count;
-}
-
-static inline int descriptors_of(pid_t process) { return entries_in(process, "fd"); }
-static inline int threads_of(pid_t process) { return entries_in(process, "task"); }

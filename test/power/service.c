@@ -1,20 +1,14 @@
 // Plays the bus for hosts/c/power.c, so as to send it what an ordinary client's tools won't.
-// Usage: service PATH_OF_THE_SERVICE PATH_FOR_A_SOCKET
+// Usage: service PATH_OF_THE_DEMO
 #define _GNU_SOURCE
 #include <endian.h>
-#include <fcntl.h>
 #include <pthread.h>
 #include <sys/mman.h>
-#include <sys/resource.h>
-#include <sys/wait.h>
-#include <unistd.h>
-#include "lingering.h"
 #include "../random_message.h"
+#include "demo.h"
+#include "lingering.h"
 
-enum { USUAL_DESCRIPTOR_LIMIT = 1024 };
-
-static const char *service_path, *socket_path;
-static pid_t service;
+static pid_t demo;
 static int connection;
 
 // Every descriptor that's sent is this pipe's writing end, so the other end shows if one is left open.
@@ -24,23 +18,17 @@ static void send_with_descriptors(buswire_Bytes bytes, uint32_t count) {
   send_with_copies(connection, bytes, pipe_ends[1], count);
 }
 
-// Returns the serial of its request for a name. `set_up_log` runs in its process, just before it starts.
-static uint32_t start_service_with(void (*set_up_log)(void)) {
-  struct sockaddr_un address = address_of(socket_path);
-  unlink(socket_path);
+// Starts the demo, lets it join, and returns the serial of its request for a name.
+static uint32_t start_fake_bus_with(void (*set_up_log)(void)) {
+  struct sockaddr_un address = address_of(BUS_SOCKET);
+  unlink(BUS_SOCKET);
   int listener = socket(AF_UNIX, SOCK_STREAM | SOCK_CLOEXEC, 0);
   CHECK(bind(listener, (struct sockaddr *)&address, sizeof address) == 0 && listen(listener, 1) == 0);
 
-  CHECK((service = fork()) >= 0);
-  if (service == 0) {
-    set_up_log();
-    CHECK(setrlimit(RLIMIT_NOFILE, &(struct rlimit){USUAL_DESCRIPTOR_LIMIT, USUAL_DESCRIPTOR_LIMIT}) == 0);
-    execl(service_path, service_path, socket_path, NULL);
-    _exit(127);
-  }
+  demo = start_demo(set_up_log);
   CHECK((connection = accept(listener, NULL, NULL)) >= 0);
   CHECK(setsockopt(connection, SOL_SOCKET, SO_RCVTIMEO, &(struct timeval){.tv_sec = 10}, sizeof(struct timeval)) == 0);
-  CHECK(close(listener) == 0 && unlink(socket_path) == 0);
+  CHECK(close(listener) == 0 && unlink(BUS_SOCKET) == 0);
   CHECK(pipe2(pipe_ends, O_NONBLOCK | O_CLOEXEC) == 0);
 
   char greeting[sizeof "\0AUTH EXTERNAL\r\nDATA\r\nNEGOTIATE_UNIX_FD\r\nBEGIN\r\n" - 1];
@@ -52,26 +40,17 @@ static uint32_t start_service_with(void (*set_up_log)(void)) {
   return request.serial;
 }
 
-static void log_to(int descriptor) { CHECK(dup2(descriptor, STDERR_FILENO) == STDERR_FILENO); }
-static void log_to_nowhere(void) { log_to(open("/dev/null", O_WRONLY | O_CLOEXEC)); }
+static uint32_t start_fake_bus(void) { return start_fake_bus_with(log_to_nowhere); }
 
-static uint32_t start_service(void) { return start_service_with(log_to_nowhere); }
-
-// Ends the bus, and returns the service's exit code.
-static int stop_service(void) {
-  int status;
-  CHECK(close(connection) == 0 && waitpid(service, &status, 0) == service && WIFEXITED(status));
-  return WEXITSTATUS(status);
-}
-
-static buswire_Header call_of(buswire_Bytes member, buswire_Bytes signature) {
-  return (buswire_Header){.kind = buswire_Kind_method_call, .serial = 7, .path = {true, TEXT("/org/example/Power")},
-                          .member = {true, member}, .sender = {true, TEXT(":1.7")}, .signature = signature};
+// Ends the bus, and returns the demo's exit code.
+static int stop_fake_bus(void) {
+  CHECK(close(connection) == 0);
+  return exit_code_of(demo);
 }
 
 // Returns how many errors came first, for earlier calls.
 static int check_that_it_answers(void) {
-  send_message(connection, call_of(TEXT("GetSettings"), TEXT("")), NULL, 0);
+  send_message(connection, demo_call(TEXT("GetSettings"), TEXT("")), NULL, 0);
   buswire_Header reply;
   int errors = 0;
   while ((reply = receive_header(connection)).kind == buswire_Kind_error) errors++;
@@ -96,10 +75,10 @@ static void send_sized(bool is_big, uint32_t fields_size, uint32_t body_size, ui
 
 // A bus checks a message's size before it adds the sender's field, which takes 16 bytes or so.
 static void it_outlives_a_message_that_the_bus_made_too_long(void) {
-  start_service();
+  start_fake_bus();
   send_sized(false, 96, buswire_max_message_size - 96, 0);
   check_that_it_answers();
-  CHECK(stop_service() == 0);
+  CHECK(stop_fake_bus() == 0);
 }
 
 static void send_random_message(void) {
@@ -110,7 +89,7 @@ static void send_random_message(void) {
     bool says_the_size = at == 0 || (3 <= at && at < 8) || (12 <= at && at < 16);
     if (!says_the_size) draft.bytes[at] = (uint8_t)random();
   }
-  send_with_descriptors((buswire_Bytes){draft.bytes, draft.size}, random() % (MAX_DESCRIPTORS + 1));
+  send_with_descriptors((buswire_Bytes){draft.bytes, draft.size}, random() % (MOST_DRAFT_DESCRIPTORS + 1));
 }
 
 static uint32_t near(uint32_t size) { return size - 100 + random() % 400; }
@@ -118,11 +97,11 @@ static uint32_t near(uint32_t size) { return size - 100 + random() % 400; }
 static void send_random_size(void) {
   uint32_t fields_size = near(one_in(2) ? buswire_max_array_size : 100);
   uint32_t body_size = near(one_in(2) ? buswire_max_message_size - fields_size : 100);
-  send_sized(one_in(2), fields_size, body_size, random() % (MAX_DESCRIPTORS + 1));
+  send_sized(one_in(2), fields_size, body_size, random() % (MOST_DRAFT_DESCRIPTORS + 1));
 }
 
 static void it_outlives_any_message_that_has_the_size_it_declares(void) {
-  start_service();
+  start_fake_bus();
   for (int round = 0; round < 20000; round++) {
     if (round % 1000 == 0) send_random_size();
     else send_random_message();
@@ -132,10 +111,10 @@ static void it_outlives_any_message_that_has_the_size_it_declares(void) {
   char byte;
   CHECK(close(pipe_ends[1]) == 0);
   CHECK_SOON(read(pipe_ends[0], &byte, 1) == 0);
-  CHECK(stop_service() == 0);
+  CHECK(stop_fake_bus() == 0);
 }
 
-// The service has none of the methods that these tests call.
+// The demo has none of the methods that these tests call.
 static void check_that_it_gets_one_error(const buswire_Header *call) {
   if (buswire_expects_reply(call)) {
     buswire_Header reply = receive_header(connection);
@@ -148,11 +127,11 @@ static void check_that_it_gets_one_error(const buswire_Header *call) {
 
 static void a_caller_that_waits_is_answered_whatever_its_body(void) {
   static Draft draft;
-  start_service();
+  start_fake_bus();
   for (int round = 0; round < 20000; round++) {
     write_random_message(&draft);
     buswire_Bytes bytes = {draft.bytes, draft.size};
-    buswire_MessageOrRefusal intact = buswire_decode(bytes, draft.descriptors, 1024);
+    buswire_MessageOrRefusal intact = buswire_decode(bytes, draft.descriptors, DEMO_MAX_VALUES);
     if (intact.kind == buswire_MessageOrRefusal_failed) continue;
 
     uint32_t body_size;
@@ -165,14 +144,27 @@ static void a_caller_that_waits_is_answered_whatever_its_body(void) {
   }
 
   static buswire_Value values[2000];
-  buswire_Header call = call_of(TEXT("SetFans"), TEXT("au"));
+  buswire_Header call = demo_call(TEXT("SetFans"), TEXT("au"));
   for (uint32_t count = 1; count < COUNT(values); count++) {
     values[0] = VALUE(array, count);
     values[count] = VALUE(uint32, count);
     send_message(connection, call, values, 1 + count);
     check_that_it_gets_one_error(&call);
   }
-  CHECK(stop_service() == 0);
+  CHECK(stop_fake_bus() == 0);
+}
+
+static void it_takes_a_call_with_its_most_values_and_no_more(void) {
+  static buswire_Value values[DEMO_MAX_VALUES + 1];
+  for (size_t i = 1; i < COUNT(values); i++) values[i] = VALUE(uint32, 0);
+  start_fake_bus();
+  values[0] = VALUE(array, DEMO_MAX_VALUES - 1);
+  send_message(connection, demo_call(TEXT("SetFans"), TEXT("au")), values, DEMO_MAX_VALUES);
+  CHECK(is_error(receive_header(connection), TEXT("org.freedesktop.DBus.Error.UnknownMethod")));
+  values[0] = VALUE(array, DEMO_MAX_VALUES);
+  send_message(connection, demo_call(TEXT("SetFans"), TEXT("au")), values, DEMO_MAX_VALUES + 1);
+  CHECK(is_error(receive_header(connection), TEXT("org.freedesktop.DBus.Error.LimitsExceeded")));
+  CHECK(stop_fake_bus() == 0);
 }
 
 // Closing the result closes the descriptor, which is waiting to be received there.
@@ -205,8 +197,8 @@ static void give_away_with_any_message(int descriptor) {
 // There are more of these than it may have open, so it can't just keep them.
 static void no_descriptor_keeps_it_waiting_or_stays_open(void) {
   enum { LOCKED = 300 };
-  start_service();
-  int descriptors = descriptors_of(service), threads = threads_of(service), listener = listener_that_never_reads();
+  start_fake_bus();
+  int descriptors = descriptors_of(demo), threads = threads_of(demo), listener = listener_that_never_reads();
 
   int locked[LOCKED], locked_left = LOCKED, source[2];
   char path[32];
@@ -225,33 +217,33 @@ static void no_descriptor_keeps_it_waiting_or_stays_open(void) {
     CHECK(now() - start < 1);
   }
   CHECK(locked_left == 0);
-  CHECK_SOON(descriptors_of(service) == descriptors);
+  CHECK_SOON(descriptors_of(demo) == descriptors);
 
   // The sockets still have a minute to linger, but that mustn't cost it anything.
   CHECK(close(source[1]) == 0 && pthread_join(locker, NULL) == 0 && close(source[0]) == 0);
-  CHECK_SOON(threads_of(service) == threads);
-  CHECK(close(listener) == 0 && stop_service() == 0);
+  CHECK_SOON(threads_of(demo) == threads);
+  CHECK(close(listener) == 0 && stop_fake_bus() == 0);
 }
 
 // A bus closes its own copy once it has passed a descriptor on, and may be the slower of the two.
 static void it_leaves_no_lingering_socket_for_the_bus_to_wait_on(void) {
-  start_service();
-  int descriptors = descriptors_of(service), listener = listener_that_never_reads(), copy = lingering_socket(listener);
-  buswire_U8List call = must_encode(call_of(TEXT("Nope"), TEXT("")), NULL, 0);
+  start_fake_bus();
+  int descriptors = descriptors_of(demo), listener = listener_that_never_reads(), copy = lingering_socket(listener);
+  buswire_U8List call = must_encode(demo_call(TEXT("Nope"), TEXT("")), NULL, 0);
   send_with_copies(connection, bytes_of(call), copy, 1);
   buswire_drop_U8List(&call);
   CHECK(check_that_it_answers() == 1);
-  CHECK_SOON(descriptors_of(service) == descriptors);
+  CHECK_SOON(descriptors_of(demo) == descriptors);
 
   double start = now();
   CHECK(close(copy) == 0 && now() - start < 1);
-  CHECK(close(listener) == 0 && stop_service() == 0);
+  CHECK(close(listener) == 0 && stop_fake_bus() == 0);
 }
 
 // If it fell behind in closing these, it would have no room for the next caller's.
 static void a_flood_of_descriptors_leaves_room_for_more(void) {
-  start_service();
-  buswire_Header call = call_of(TEXT("MeasureFirmware"), TEXT("h"));
+  start_fake_bus();
+  buswire_Header call = demo_call(TEXT("MeasureFirmware"), TEXT("h"));
   call.descriptor_count = MOST_DESCRIPTORS_AT_ONCE;
   buswire_U8List bytes = must_encode(call, NODES(VALUE(descriptor, 0)));
   enum { CALLS = 100, AHEAD = 3 };
@@ -260,10 +252,10 @@ static void a_flood_of_descriptors_leaves_room_for_more(void) {
     if (round >= AHEAD) CHECK(receive_header(connection).kind == buswire_Kind_method_return);
   }
   buswire_drop_U8List(&bytes);
-  CHECK(stop_service() == 0);
+  CHECK(stop_fake_bus() == 0);
 }
 
-// Each of these returns the end that isn't the log, and the service keeps it without ever reading it.
+// Each of these returns the end that isn't the log, and the demo keeps it without ever reading it.
 static int log_to_a_pipe(void) {
   int ends[2];
   CHECK(pipe(ends) == 0);
@@ -292,7 +284,7 @@ static enum {
 
 static void break_the_log(void) {
   switch (broken_log) {
-    case CLOSED: close(STDERR_FILENO); break;
+    case CLOSED: close_the_log(); break;
     case ALL_THREE_CLOSED: close_range(STDIN_FILENO, STDERR_FILENO, 0); break;
     case READ_ONLY: log_to(open("/dev/null", O_RDONLY)); break;
     case FULL_DISK: log_to(open("/dev/full", O_WRONLY)); break;
@@ -311,7 +303,7 @@ static void break_the_log(void) {
 
 static void no_log_stops_it_from_serving_or_from_exiting(void) {
   for (broken_log = 0; broken_log < BROKEN_LOGS; broken_log++) {
-    start_service_with(break_the_log);
+    start_fake_bus_with(break_the_log);
     for (int round = 0; round < 3000; round++) {
       send_random_message();
       check_that_it_answers();
@@ -321,16 +313,13 @@ static void no_log_stops_it_from_serving_or_from_exiting(void) {
     char byte;
     CHECK(read(pipe_ends[0], &byte, 1) < 0);
     send_bytes(connection, TEXT("This is no message."));
-    CHECK(stop_service() == 1);
+    CHECK(stop_fake_bus() == 1);
   }
 }
 
-static int log_ends[2];
-static void log_to_this_test(void) { log_to(log_ends[1]); }
-
 static void add_line(char *log, buswire_Refusal refusal) {
   buswire_Text why = buswire_Refusal_describe(&refusal);
-  sprintf(log + strlen(log), "%s: refused: %.*s\n", basename(service_path), (int)why.size, why.data);
+  sprintf(log + strlen(log), "%s: refused: %.*s\n", basename(demo_path), (int)why.size, why.data);
   buswire_drop_Text(&why);
 }
 
@@ -343,14 +332,14 @@ static void check_that_it_logs_each_refusal(void) {
     check_that_it_answers();
 
     char expected[1024] = "", logged[1024] = "";
-    buswire_MessageOrRefusal message = buswire_decode(bytes, draft.descriptors, 1024);
+    buswire_MessageOrRefusal message = buswire_decode(bytes, draft.descriptors, DEMO_MAX_VALUES);
     if (message.kind == buswire_MessageOrRefusal_ok) {
       buswire_drop_Message(&message.ok);
     } else {
       add_line(expected, message.failed);
 
       // It then tries to answer with an error, which only a call can get.
-      buswire_HeaderOrRefusal header = buswire_decode_header(bytes, draft.descriptors, 1024);
+      buswire_HeaderOrRefusal header = buswire_decode_header(bytes, draft.descriptors, DEMO_MAX_VALUES);
       if (header.kind == buswire_HeaderOrRefusal_ok && header.ok.kind != buswire_Kind_method_call) {
         add_line(expected, buswire_encode_reply(&header.ok, &(buswire_Reply){.serial = 1}, (buswire_ValueSlice){0}).failed);
       }
@@ -361,7 +350,7 @@ static void check_that_it_logs_each_refusal(void) {
 
 static void a_log_gets_every_line_whenever_it_is_read(void) {
   CHECK(pipe2(log_ends, O_CLOEXEC) == 0 && fcntl(log_ends[0], F_SETFL, O_NONBLOCK) == 0);
-  start_service_with(log_to_this_test);
+  start_fake_bus_with(log_to_this_test);
   check_that_it_logs_each_refusal();
 
   for (int round = 0; round < 5000; round++) {
@@ -373,7 +362,7 @@ static void a_log_gets_every_line_whenever_it_is_read(void) {
 
   // Whoever else writes to that pipe still waits for room.
   CHECK(!(fcntl(log_ends[1], F_GETFL) & O_NONBLOCK));
-  CHECK(stop_service() == 0 && close(log_ends[0]) == 0 && close(log_ends[1]) == 0);
+  CHECK(stop_fake_bus() == 0 && close(log_ends[0]) == 0 && close(log_ends[1]) == 0);
 }
 
 #define LIMIT(number) VALUE(string, TEXT("ChargeLimit")), VALUE(variant, {TEXT("u"), 1}), VALUE(uint32, number)
@@ -401,15 +390,13 @@ static bool gets_an_empty_reply(void) {
 }
 
 static bool gets_invalid_args(void) {
-  buswire_Header reply = receive_header(connection);
-  return reply.kind == buswire_Kind_error
-    && same_bytes(reply.error_name.value, TEXT("org.freedesktop.DBus.Error.InvalidArgs"));
+  return is_error(receive_header(connection), TEXT("org.freedesktop.DBus.Error.InvalidArgs"));
 }
 
-// Every message that the service sends is checked, so one signal too many fails the next check.
+// Every message that the demo sends is checked, so one signal too many fails the next check.
 static void each_change_sends_one_signal(void) {
-  buswire_Header set = call_of(TEXT("Set"), TEXT("ssv")), configure = call_of(TEXT("Configure"), TEXT("a{sv}"));
-  start_service();
+  buswire_Header set = demo_call(TEXT("Set"), TEXT("ssv")), configure = demo_call(TEXT("Configure"), TEXT("a{sv}"));
+  start_fake_bus();
   send_message(connection, set, NODES(POWER, LIMIT(80)));
   check_that_it_signals(NODES(POWER, VALUE(array, 4), ENTRY(LIMIT(80)), VALUE(array, 0)));
   CHECK(gets_an_empty_reply());
@@ -433,12 +420,12 @@ static void each_change_sends_one_signal(void) {
   send_message(connection, set, NODES(POWER, SAVING(true)));
   check_that_it_signals(NODES(POWER, VALUE(array, 4), ENTRY(SAVING(true)), VALUE(array, 0)));
   CHECK(check_that_it_answers() == 0);
-  CHECK(stop_service() == 0);
+  CHECK(stop_fake_bus() == 0);
 }
 
 static void configure_passes_over_model_and_checks_each_value_of_a_repeated_key(void) {
-  buswire_Header configure = call_of(TEXT("Configure"), TEXT("a{sv}"));
-  start_service();
+  buswire_Header configure = demo_call(TEXT("Configure"), TEXT("a{sv}"));
+  start_fake_bus();
   send_message(connection, configure, NODES(VALUE(array, 4), ENTRY(MODEL("Other"))));
   CHECK(gets_an_empty_reply());
   send_message(connection, configure, NODES(VALUE(array, 8), ENTRY(LIMIT(101)), ENTRY(LIMIT(50))));
@@ -447,11 +434,11 @@ static void configure_passes_over_model_and_checks_each_value_of_a_repeated_key(
   check_that_it_signals(NODES(POWER, VALUE(array, 4), ENTRY(LIMIT(0)), VALUE(array, 0)));
   CHECK(gets_an_empty_reply());
   CHECK(check_that_it_answers() == 0);
-  CHECK(stop_service() == 0);
+  CHECK(stop_fake_bus() == 0);
 }
 
 static int64_t measured_size(uint32_t index, int first, int second) {
-  buswire_Header call = call_of(TEXT("MeasureFirmware"), TEXT("h"));
+  buswire_Header call = demo_call(TEXT("MeasureFirmware"), TEXT("h"));
   call.descriptor_count = 2;
   buswire_U8List bytes = must_encode(call, NODES(VALUE(descriptor, index)));
   send_with(connection, bytes_of(bytes), (int[]){first, second}, 2);
@@ -465,29 +452,29 @@ static int64_t measured_size(uint32_t index, int first, int second) {
 }
 
 static void it_measures_the_descriptor_that_the_call_names(void) {
-  start_service();
+  start_fake_bus();
   int file = memfd_create("firmware", MFD_CLOEXEC);
   CHECK(write(pipe_ends[1], "123", 3) == 3 && write(file, "12345", 5) == 5);
   CHECK(measured_size(1, pipe_ends[0], file) == 5);
   CHECK(measured_size(0, pipe_ends[0], file) == 0);
-  CHECK(close(file) == 0 && stop_service() == 0);
+  CHECK(close(file) == 0 && stop_fake_bus() == 0);
 }
 
 static void a_call_that_names_a_missing_descriptor_is_refused_and_logged(void) {
   CHECK(pipe2(log_ends, O_CLOEXEC) == 0);
-  start_service_with(log_to_this_test);
+  start_fake_bus_with(log_to_this_test);
 
   // The library won't write this, so a number's type is changed. The signature is the last field.
-  buswire_U8List call = must_encode(call_of(TEXT("MeasureFirmware"), TEXT("u")), NODES(VALUE(uint32, 0)));
+  buswire_U8List call = must_encode(demo_call(TEXT("MeasureFirmware"), TEXT("u")), NODES(VALUE(uint32, 0)));
   *(uint8_t *)memrchr(call.data, 'u', call.size) = 'h';
   send_bytes(connection, bytes_of(call));
   buswire_drop_U8List(&call);
 
   buswire_Message reply = must_decode(receive_message(connection));
-  CHECK(same_bytes(reply.header.error_name.value, TEXT("org.freedesktop.DBus.Error.InvalidArgs")));
+  CHECK(is_error(reply.header, TEXT("org.freedesktop.DBus.Error.InvalidArgs")));
   CHECK(same_bytes(reply.values.data[0].string, TEXT("That call is malformed.")));
   buswire_drop_Message(&reply);
-  CHECK(stop_service() == 0);
+  CHECK(stop_fake_bus() == 0);
 
   char logged[1024] = "";
   CHECK(close(log_ends[1]) == 0 && read(log_ends[0], logged, sizeof logged - 1) > 0 && close(log_ends[0]) == 0);
@@ -508,8 +495,8 @@ static void send_answer(buswire_Bytes sender, uint32_t serial, uint32_t result) 
 }
 
 static int exit_code_after(buswire_Bytes sender, uint32_t result, bool is_about_the_name) {
-  send_answer(sender, start_service() + !is_about_the_name, result);
-  return stop_service();
+  send_answer(sender, start_fake_bus() + !is_about_the_name, result);
+  return stop_fake_bus();
 }
 
 static void it_fails_just_if_the_bus_itself_withholds_its_name(void) {
@@ -522,24 +509,23 @@ static void it_fails_just_if_the_bus_itself_withholds_its_name(void) {
 
 // Any serial may be used again, and the bus answers whatever it can't deliver.
 static void once_it_has_its_name_no_answer_ends_it(void) {
-  uint32_t request = start_service();
+  uint32_t request = start_fake_bus();
   send_answer(TEXT("org.freedesktop.DBus"), request, 1);
   for (int round = 0; round < 2000; round++) {
     uint32_t serial = one_in(4) ? UINT32_MAX - random() % 4 : 1 + random() % (one_in(2) ? 2 * request : UINT32_MAX);
     send_answer(one_in(4) ? TEXT(":1.7") : TEXT("org.freedesktop.DBus"), serial, random() % 5);
     CHECK(check_that_it_answers() == 0);
   }
-  CHECK(stop_service() == 0);
+  CHECK(stop_fake_bus() == 0);
 }
 
 int main(int argc, char **argv) {
-  CHECK(argc == 3);
-  service_path = argv[1];
-  socket_path = argv[2];
-  alarm(120);  // A service that never answers fails the test, and then ends with its bus.
+  CHECK(argc == 2);
+  prepare_to_test(argv[1]);
   it_outlives_a_message_that_the_bus_made_too_long();
   it_outlives_any_message_that_has_the_size_it_declares();
   a_caller_that_waits_is_answered_whatever_its_body();
+  it_takes_a_call_with_its_most_values_and_no_more();
   no_descriptor_keeps_it_waiting_or_stays_open();
   it_leaves_no_lingering_socket_for_the_bus_to_wait_on();
   a_flood_of_descriptors_leaves_room_for_more();
