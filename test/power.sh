@@ -23,12 +23,13 @@ expect_exit '2 power: usage: power BUS_SOCKET' one two
 expect_exit "1 power: the socket's path is too long" "$(printf %0108d 0)"
 expect_exit '1 power: nope: No such file or directory' nope
 
-compile test/power/service.c -o $out/service
+# Each test makes its bus's socket in the folder that it runs in. These play the bus themselves.
+for topic in messages descriptors log settings bus_name; do
+  compile test/power/$topic.c -o $out/$topic
+  (cd $out && ./$topic ./power)
+done
+
 compile test/power/with_serials.c -o $out/power_with_serials
 compile test/power/real_bus.c -o $out/real_bus
-
-# Each of these makes its bus's socket in the folder that it runs in.
 config=$PWD/hosts/c/bus.conf
-cd $out
-./service ./power
-./real_bus ./power_with_serials "$config"
+(cd $out && ./real_bus ./power_with_serials "$config")
