@@ -11,8 +11,9 @@ import ./src/standard/answering
 import ./src/service { Service }
 import ./src/decoder { Message }
 import ./src/header { Header }
-import ./src/lemmas/decoded
+import ./src/lemmas/dictionaries { are_entries, dictionary_types }
 import ./src/lemmas/either_order
+import ./src/lemmas/headers
 import ./src/lemmas/messages_read_back
 import ./src/lemmas/one_entry
 import ./src/lemmas/values_read_back
@@ -169,34 +170,11 @@ pub proof fn a_dictionary_can_be_walked(bytes: [u8], supplied: u32, max_values: 
   prove grammar.types_of(`a{sv}`) == dictionary_types()
 
   if decode(bytes, supplied, max_values) returns message and message.values.size > 0 {
-    entries_can_be_walked(message.values[1..], Scope {
+    dictionaries.entries_can_be_walked(message.values[1..], Scope {
       descriptors: message.header.descriptor_count,
       room: 63,
     })
   }
-}
-
-spec fn are_entries(values: [Value]) -> Bool {
-  decreases values.size
-
-  [:dict_entry(count), :string(_), :variant(_), inner, ..] = values else return values.size == 0
-  count == 3 + inner.descendants() and count < values.size and are_entries(values[1 + count..])
-}
-
-spec fn dictionary_types() -> [Type] {
-  [
-    Type { code: :array, end: 4 },
-    Type { code: :dict_entry, end: 4 },
-    Type { code: :string, end: 3 },
-    Type { code: :variant, end: 4 },
-  ]
-}
-
-proof fn entries_can_be_walked(values: [Value], scope: Scope) {
-  decreases values.size
-  claim if shape.are_elements(values, dictionary_types(), 1, scope) { are_entries(values) }
-
-  if shape.first_size(values) is some(size) { entries_can_be_walked(values[size..], scope) }
 }
 
 // dbus-daemon disconnects whoever sends such a name, be it a caller or the daemon with a signal.
@@ -280,7 +258,7 @@ pub proof fn a_value_that_was_set_can_be_signaled(
       body = [:string(interface.name)] + tree + [:array(0)]
       tried =
         answering.changes_header(call.header.order, object.path, Envelope { ..envelope, serial: 1 })
-      one_entry.any_serial(tried, envelope.serial, body)
+      headers.any_serial(tried, envelope.serial, body)
       either_order.message(Header { ..tried, serial: envelope.serial }, body)
     }
   }
@@ -310,7 +288,7 @@ pub proof fn a_value_that_was_set_can_be_listed(
   if route(service, call, serial) returns :task(:set(assignment)) {
     at = assignment.property
     property = service.objects[at.object].interfaces[at.interface].properties[at.member]
-    signaled_just_if_it_fits(service, call.header, at, assignment.value)
+    one_entry.signaled_just_if_it_fits(service, call.header, at, assignment.value)
     if answering.dictionary([property], assignment.value) is some(tree) {
       one_entry.reply(
         answering.return_header(get_all, envelope, `a{sv}`),
@@ -342,38 +320,7 @@ pub proof fn a_value_that_fits_alone_is_set(
     }
   }
 
-  signaled_just_if_it_fits(service, call.header, at, assignment.value)
-}
-
-proof fn signaled_just_if_it_fits(
-  service: Service,
-  call: Header,
-  at: MemberPosition,
-  value: [Value],
-) {
-  require answering.interface_at(service.objects, at.object, at.interface) is some(found)
-    and 0 <= at.member < found.properties.size
-
-  object = service.objects[at.object]
-  interface = object.interfaces[at.interface]
-  property = interface.properties[at.member]
-  fits = answering.fits_alone(property, value, call.descriptor_count)
-
-  claim if answering.can_signal(service.objects, call, at, value) { fits }
-  claim if fits and object.path.size <= 63 << 20 {
-    answering.can_signal(service.objects, call, at, value)
-  }
-
-  prove answering.choose(interface.properties, [at.member]) == [property]
-  header = answering.changes_header(call.order, object.path, Envelope {
-    serial: 1,
-    descriptor_count: call.descriptor_count,
-  })
-
-  prove framing.is_valid(header)
-  if answering.dictionary([property], value) is some(tree) {
-    one_entry.signal(header, interface.name, property, value, tree)
-  }
+  one_entry.signaled_just_if_it_fits(service, call.header, at, assignment.value)
 }
 
 // Each answer reads back as the values that the daemon gave, with the types that it declared.

@@ -8,6 +8,7 @@ import ../standard/grammar
 import ../standard/layout { Scope }
 import ../standard/shape
 import ../value { Value }
+import ./dictionaries { dictionary_types, signal_types }
 
 // Whether a reader finds each property's name in turn, with a variant of its declared type that
 // holds the next of the bare values, and finds nothing else.
@@ -38,15 +39,9 @@ pub proof fn reply(properties: [Property], values: [Value], descriptors: Int) {
     pairs_up(tree[1..], properties, values, descriptors)
   }
 
-  spec types: [Type] = [
-    Type { code: :array, end: 4 },
-    Type { code: :dict_entry, end: 4 },
-    Type { code: :string, end: 3 },
-    Type { code: :variant, end: 4 },
-  ]
+  prove grammar.types_of(`a{sv}`) == dictionary_types()
 
-  prove grammar.types_of(`a{sv}`) == types
-  entries(properties, values, types, 1, descriptors)
+  entries(properties, values, dictionary_types(), 1, descriptors)
 }
 
 pub proof fn changes(name: [u8], properties: [Property], values: [Value], descriptors: Int) {
@@ -55,18 +50,9 @@ pub proof fn changes(name: [u8], properties: [Property], values: [Value], descri
     pairs_up(tree[1..], properties, values, descriptors)
   }
 
-  spec types: [Type] = [
-    Type { code: :string, end: 1 },
-    Type { code: :array, end: 5 },
-    Type { code: :dict_entry, end: 5 },
-    Type { code: :string, end: 4 },
-    Type { code: :variant, end: 5 },
-    Type { code: :array, end: 7 },
-    Type { code: :string, end: 7 },
-  ]
+  prove grammar.types_of(`sa{sv}as`) == signal_types()
 
-  prove grammar.types_of(`sa{sv}as`) == types
-  entries(properties, values, types, 2, descriptors)
+  entries(properties, values, signal_types(), 2, descriptors)
 }
 
 // `types[entry]` is "{sv}".

@@ -1,4 +1,5 @@
-// Values take the same room in either byte order, so what fits in one fits in the other.
+// Values take the same room in either byte order, and also when they're moved by a multiple of 8
+// bytes. So what fits in one order or place fits in the other.
 
 import ../header { Header }
 import ../signature { Type }
@@ -29,7 +30,7 @@ proof fn header_fields(header: Header, code: u8) {
   if code > 0 { header_fields(header, code - 1) }
 }
 
-// The rest also move the values by any multiple of 8 bytes, from `home` to `at`.
+// The rest compare little-endian values at `home` with the same ones in `order` at `at`.
 proof fn fields(order: ByteOrder, at: Int, home: Int, values: [Value], types: [Type], index: Int) {
   require at >= 0, home >= 0, at % 8 == home % 8
   decreases (values.size, 1)

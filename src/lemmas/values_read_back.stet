@@ -174,11 +174,6 @@ pub proof fn reversed_digits(digits: [u8]) {
   if digits.size > 0 { reversed_digits(digits[..digits.size - 1]) }
 }
 
-pub proof fn zeros(source: Source, at: Int, alignment: Int) {
-  require alignment > 0, has(source, at, padding(at, alignment))
-  claim source.after_padding(at, alignment) == at + padding(at, alignment).size
-}
-
 pub proof fn split(source: Source, at: Int, first: [u8], second: [u8]) {
   require has(source, at, first + second)
   claim has(source, at, first), has(source, at + first.size, second)
