@@ -1,4 +1,5 @@
-// What a daemon can count on, in terms of the calls that it makes.
+// What a daemon can count on, in terms of the calls that it makes. Each promise is its `require`
+// and `claim` lines. What follows those only guides the prover, with the lemmas in src/lemmas/.
 
 import ./buswire {
   decode, decode_header, encode, encode_reply, expects_reply, message_size, reply_header, route,
@@ -29,33 +30,22 @@ import ./src/standard/shape
 import ./src/value { Value }
 import ./src/wire { ByteOrder }
 
-// What can be built in one byte order can be built in the other, and both decode to the same
-// values.
-pub proof fn either_order_gives_identical_values(
-  header: Header,
-  values: [Value],
-  other: ByteOrder,
-  max_values: u32,
-) {
-  swapped = Header { ..header, order: other }
-  count = header.descriptor_count
+// ---- Decoding ----
 
-  require max_values >= values.size
-
-  claim if encode(header, values) returns bytes {
-    identical(
-      decode(bytes, count, max_values).values,
-      decode(encode(swapped, values), count, max_values).values,
-    )
-  }
-
-  either_order.message(header, values)
-  a_message_reads_back(header, values, count, max_values)
-  a_message_reads_back(swapped, values, count, max_values)  // So both sides are `values`.
+// A daemon that reads 16 bytes and then the rest never loses its place in the stream.
+pub proof fn the_prefix_gives_the_size(bytes: [u8], supplied: u32, max_values: u32) {
+  claim if decode(bytes, supplied, max_values) succeeds { message_size(bytes[..16]) == bytes.size }
 }
 
-// The same holds whoever wrote the message. If its header is acceptable, with any fields in any
-// order, and its body is some values in its own byte order, then it decodes to just those values.
+// A policy that goes by the header alone sees the same call as the code that carries it out.
+pub proof fn both_decoders_give_one_header(bytes: [u8], supplied: u32, max_values: u32) {
+  claim if decode(bytes, supplied, max_values) returns message {
+    decode_header(bytes, supplied, max_values) == message.header
+  }
+}
+
+// Whoever wrote a message, if its header is acceptable, with any fields in any order, and its body
+// is some values in its own byte order, then it decodes to just those values.
 pub proof fn any_senders_values_are_found(
   bytes: [u8],
   order: ByteOrder,
@@ -85,6 +75,37 @@ pub proof fn any_senders_values_are_found(
   }
 }
 
+// hosts/c/power.c indexes its descriptors by such a message's first value, with no test.
+pub proof fn a_descriptor_argument_can_be_used(bytes: [u8], supplied: u32, max_values: u32) {
+  claim if decode(bytes, supplied, max_values) returns message and message.header.signature == "h" {
+    message.values is [:descriptor(index)] and index < supplied
+  }
+
+  prove grammar.types_of("h") == [Type { code: :descriptor, end: 1 }]
+}
+
+// It also steps through a dictionary's entries, and takes each key and value by its position.
+pub proof fn a_dictionary_can_be_walked(bytes: [u8], supplied: u32, max_values: u32) {
+  claim if decode(bytes, supplied, max_values) returns message
+      and message.header.signature == `a{sv}` {
+    message.values is [:array(count), ..]
+      and count == message.values.size - 1
+      and are_entries(message.values[1..])
+  }
+
+  prove grammar.types_of(`a{sv}`) == dictionary_types()
+
+  if decode(bytes, supplied, max_values) returns message and message.values.size > 0 {
+    dictionaries.entries_can_be_walked(message.values[1..], Scope {
+      descriptors: message.header.descriptor_count,
+      room: 63,
+    })
+  }
+}
+
+// ---- Encoding ----
+
+// What's encoded decodes to the same header and values.
 pub proof fn a_message_reads_back(header: Header, values: [Value], supplied: u32, max_values: u32) {
   require supplied >= header.descriptor_count, max_values >= values.size
   claim if encode(header, values) returns bytes {
@@ -94,13 +115,6 @@ pub proof fn a_message_reads_back(header: Header, values: [Value], supplied: u32
 
   if encode(header, values) returns bytes {
     messages_read_back.message(header, values, bytes, supplied, max_values)
-  }
-}
-
-// A policy that goes by the header alone sees the same call as the code that carries it out.
-pub proof fn both_decoders_give_one_header(bytes: [u8], supplied: u32, max_values: u32) {
-  claim if decode(bytes, supplied, max_values) returns message {
-    decode_header(bytes, supplied, max_values) == message.header
   }
 }
 
@@ -114,6 +128,31 @@ pub proof fn a_header_reads_back(header: Header, values: [Value], supplied: u32,
   if encode(header, values) returns bytes {
     messages_read_back.message(header, values, bytes, supplied, max_values)
   }
+}
+
+// What can be built in one byte order can be built in the other, and both decode to the same
+// values.
+pub proof fn either_order_gives_identical_values(
+  header: Header,
+  values: [Value],
+  other: ByteOrder,
+  max_values: u32,
+) {
+  swapped = Header { ..header, order: other }
+  count = header.descriptor_count
+
+  require max_values >= values.size
+
+  claim if encode(header, values) returns bytes {
+    identical(
+      decode(bytes, count, max_values).values,
+      decode(encode(swapped, values), count, max_values).values,
+    )
+  }
+
+  either_order.message(header, values)
+  a_message_reads_back(header, values, count, max_values)
+  a_message_reads_back(swapped, values, count, max_values)  // So both sides are `values`.
 }
 
 // A reply that went to anyone else, or had another serial, would leak the answer and lose the call.
@@ -144,38 +183,7 @@ pub proof fn a_reply_reaches_its_caller(
   }
 }
 
-// A daemon that reads 16 bytes and then the rest never loses its place in the stream.
-pub proof fn the_prefix_gives_the_size(bytes: [u8], supplied: u32, max_values: u32) {
-  claim if decode(bytes, supplied, max_values) succeeds { message_size(bytes[..16]) == bytes.size }
-}
-
-// hosts/c/power.c indexes its descriptors by such a message's first value, with no test.
-pub proof fn a_descriptor_argument_can_be_used(bytes: [u8], supplied: u32, max_values: u32) {
-  claim if decode(bytes, supplied, max_values) returns message and message.header.signature == "h" {
-    message.values is [:descriptor(index)] and index < supplied
-  }
-
-  prove grammar.types_of("h") == [Type { code: :descriptor, end: 1 }]
-}
-
-// It also steps through a dictionary's entries, and takes each key and value by its position.
-pub proof fn a_dictionary_can_be_walked(bytes: [u8], supplied: u32, max_values: u32) {
-  claim if decode(bytes, supplied, max_values) returns message
-      and message.header.signature == `a{sv}` {
-    message.values is [:array(count), ..]
-      and count == message.values.size - 1
-      and are_entries(message.values[1..])
-  }
-
-  prove grammar.types_of(`a{sv}`) == dictionary_types()
-
-  if decode(bytes, supplied, max_values) returns message and message.values.size > 0 {
-    dictionaries.entries_can_be_walked(message.values[1..], Scope {
-      descriptors: message.header.descriptor_count,
-      room: 63,
-    })
-  }
-}
+// ---- Describing and routing ----
 
 // dbus-daemon disconnects whoever sends such a name, be it a caller or the daemon with a signal.
 pub proof fn no_declared_name_starts_with_a_reserved_one(objects: [Object]) {
@@ -234,7 +242,9 @@ pub proof fn a_property_is_set_to_its_declared_type(
   ]
 }
 
-// Nor can a stranger store a value that keeps the daemon from telling others that it changed.
+// ---- The limit on a property's new value ----
+
+// A stranger can't store a value that keeps the daemon from telling others that it changed.
 pub proof fn a_value_that_was_set_can_be_signaled(
   service: Service,
   call: Message,
@@ -323,7 +333,9 @@ pub proof fn a_value_that_fits_alone_is_set(
   one_entry.signaled_just_if_it_fits(service, call.header, at, assignment.value)
 }
 
-// Each answer reads back as the values that the daemon gave, with the types that it declared.
+// ---- Answering a task ----
+
+// A method's result reads back as the values that the daemon gave, with the types that it declared.
 pub proof fn a_result_reads_back(
   service: Service,
   call: Header,
@@ -351,6 +363,7 @@ pub proof fn a_result_reads_back(
   }
 }
 
+// Get's reply is one variant, with the property's declared type and the value that was given.
 pub proof fn a_property_reads_back(
   service: Service,
   call: Header,
@@ -388,6 +401,7 @@ pub proof fn a_property_reads_back(
   }
 }
 
+// GetAll's reply has each value beside its property's name, in the order declared.
 pub proof fn all_properties_read_back(
   service: Service,
   call: Header,
@@ -424,6 +438,7 @@ pub proof fn all_properties_read_back(
   }
 }
 
+// PropertiesChanged comes from the object, and has just the chosen properties, with their values.
 pub proof fn changes_read_back(
   service: Service,
   order: ByteOrder,
