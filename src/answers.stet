@@ -65,9 +65,10 @@ pub fn encode_properties(
   interface = interface_at(service, position.object, position.interface)
 
   var tree = List<Value>()
+  dictionary_at = tree.size
   add_dictionary(edit tree, interface.properties, values)
   encode_reply(call, envelope.reply(`a{sv}`), tree) catch refusal {
-    fail relocated(refusal, index => bare_index(values, index, 1))
+    fail relocated(refusal, index => bare_index(values, index, dictionary_at))
   }
 }
 
@@ -84,6 +85,7 @@ pub fn encode_changes(
   changed = chosen_properties(interface, chosen)
 
   var tree: List<Value> = [:string(interface.name)]
+  dictionary_at = tree.size
   add_dictionary(edit tree, changed, values)
   tree.push(:array(0))  // No property is invalidated.
 
@@ -100,7 +102,7 @@ pub fn encode_changes(
   }
 
   encoder.encode(header, tree) catch refusal {
-    fail relocated(refusal, index => bare_index(values, index, 2))
+    fail relocated(refusal, index => bare_index(values, index, dictionary_at))
   }
 }
 
@@ -174,7 +176,8 @@ fn relocated(refusal: Refusal, to_bare_index: fn(Size) -> Size) -> Refusal {
 
 // Turns an index in a tree that has a dictionary into one in that dictionary's bare values. The
 // three nodes that start an entry stand for the value that follows them.
-fn bare_index(values: [Value], index: Size, first_entry: Size) -> Size {
+fn bare_index(values: [Value], index: Size, dictionary_at: Size) -> Size {
+  first_entry = dictionary_at + 1
   var at = 0, added = first_entry + 3
   while at < values.size {
     next = at + 1 + values[at].descendants()

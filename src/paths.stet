@@ -2,8 +2,14 @@
 
 must not panic
 
-import ./description { Interface, InterfacePosition, Object, standard_interfaces }
+import ./description {
+  Interface, InterfacePosition, Object, introspectable, peer, standard_interfaces,
+}
 import ./service { Service }
+
+// A path that isn't a declared object's has only some of the standard interfaces.
+pub const at_any_path: List<Interface> = [peer]
+const at_an_ancestor: List<Interface> = [peer, introspectable]
 
 // One of a path's interfaces. A standard one has no position, since it isn't in the description.
 pub data Offer { interface: read Interface, position: InterfacePosition? }
@@ -22,7 +28,7 @@ pub spec fn are_distinct(offers: [Offer]) -> Bool {
 }
 
 // Whether these are the standard interfaces, and then all of this object's.
-pub spec fn are_objects(offers: [Offer], object: Object, position: Int) -> Bool {
+pub spec fn are_all_offers_of(offers: [Offer], object: Object, position: Int) -> Bool {
   offers.size == 3 + object.interfaces.size and every i, offer in offers {
     if i < 3 {
       offer.interface == standard_interfaces[i] and offer.position is none
@@ -45,12 +51,12 @@ pub fn offers_at(service: Service, path: [u8]) -> List<Offer>? {
 
   claim every index, object in service.objects {
     if object.path == path {
-      result is some(offers) and are_objects(offers, object, index)
+      result is some(offers) and are_all_offers_of(offers, object, index)
     }
   }
 
   if service.objects.find_where(object => object.path == path) is some(object) {
-    var offers = standard_offers(3)
+    var offers = standard_offers(standard_interfaces)
     for index, interface in service.objects[object].interfaces {
       offers.push(Offer { interface, position: InterfacePosition { object, interface: index } })
     }
@@ -59,22 +65,19 @@ pub fn offers_at(service: Service, path: [u8]) -> List<Offer>? {
   }
 
   if path == "/" or service.objects.any(object => child_toward(object.path, path) is not none) {
-    standard_offers(2)
+    standard_offers(at_an_ancestor)
   } else {
     none
   }
 }
 
-// The first few of Peer, Introspectable and Properties.
-pub fn standard_offers(count: Size) -> List<Offer> {
-  require count <= 3
-  claim result.size == count
-  claim every i, offer in result {
-    offer.interface == standard_interfaces[i] and offer.position is none
-  }
+pub fn standard_offers(interfaces: [Interface]) -> List<Offer> {
+  from interfaces
+  claim result.size == interfaces.size
+  claim every i, offer in result { offer.interface == interfaces[i] and offer.position is none }
 
   var offers = List<Offer>()
-  for interface in standard_interfaces[..count] { offers.push(Offer { interface, position: none }) }
+  for interface in interfaces { offers.push(Offer { interface, position: none }) }
   offers
 }
 

@@ -62,8 +62,6 @@ pub fn route(service: Service, call: Message, serial: u32) -> Route fails Refusa
   }
 
   match request {
-    :task(:set(assignment)) if not can_be_signaled(service, header, assignment) =>
-      :reply(encode_error(header, serial, :value_too_large))
     :task(task) => :task(task)
     :ping => :reply(encode_reply(header, Reply { serial }, []))
     :introspect(offers) => {
@@ -80,26 +78,16 @@ fn encode_error(call: Header, serial: u32, error: CallError) -> List<u8> fails R
   encode_reply(call, Reply { serial, error_name: name, signature: "s" }, [:string(error.sentence)])
 }
 
-// PropertiesChanged has the same dictionary as GetAll's reply, and more around it, so a value that
-// fits there fits in both. A decoded value can only be refused here for its depth or its length.
-fn can_be_signaled(service: Service, call: Header, assignment: Assignment) -> Bool {
-  claim result == answering.can_signal(service.objects, call, assignment.property, assignment.value)
-
-  Assignment { property, value } = assignment
-  at = InterfacePosition { object: property.object, interface: property.interface }
-  envelope = Envelope { serial: 1, descriptor_count: call.descriptor_count }
-  _ = encode_changes(service, call.order, at, [property.member], envelope, value) catch _ {
-    return false
-  }
-
-  true
-}
-
+// This and `standard_request` check for the errors in the order that NOTES.md gives.
 fn request_of(service: Service, path: [u8], member: [u8], call: Message) -> Request
     fails CallError {
   proved require call.header.kind is :method_call
   proved require call.header.path == path and call.header.member == member
   claim if succeeds and result is :task(task) { calls.asks_for(call, task, service.objects, true) }
+  claim if succeeds and result is :task(task) {
+    calls.is_within_limits(call, task, service.objects)
+  }
+
   claim every at: MemberPosition {
     if calls.asks_for(call, :run(at), service.objects, false) {
       succeeds and result is :task(:run(found)) and found == at
@@ -119,14 +107,15 @@ fn request_of(service: Service, path: [u8], member: [u8], call: Message) -> Requ
   }
 
   claim every set: Assignment {
-    if calls.asks_for(call, :set(set), service.objects, false) {
+    if calls.asks_for(call, :set(set), service.objects, false)
+        and calls.is_within_limits(call, :set(set), service.objects) {
       succeeds and result is :task(:set(found)) and identical(found, set)
     }
   }
 
   offers = paths.offers_at(service, path) else {
     if call.header.interface != peer.name { fail :unknown_object }
-    paths.standard_offers(1)
+    paths.standard_offers(paths.at_any_path)
   }
 
   offer = if call.header.interface is some(name) {
@@ -138,12 +127,16 @@ fn request_of(service: Service, path: [u8], member: [u8], call: Message) -> Requ
   method = offer.interface.method_named(member) else fail :unknown_method
   if call.header.signature != offer.interface.methods[method].arguments { fail :wrong_arguments }
   if offer.position is some(position) { return :task(:run(position.with_member(method))) }
-  standard_request(offers, member, call.values)
+  standard_request(service, offers, member, call)
 }
 
-fn standard_request(take offers: List<Offer>, member: [u8], values: [Value]) -> Request
-    fails CallError {
-  match (member, values) {
+fn standard_request(
+  service: Service,
+  take offers: List<Offer>,
+  member: [u8],
+  call: Message,
+) -> Request fails CallError {
+  match (member, call.values[..]) {
     ("Ping", []) => :ping
     ("Introspect", []) => :introspect(offers)
     ("GetAll", [:string(interface)]) => {
@@ -156,11 +149,31 @@ fn standard_request(take offers: List<Offer>, member: [u8], values: [Value]) -> 
       Found { property, position } = find_property(offers, interface, name)
       if not property.is_writable { fail :read_only }
       if variant.signature != property.signature { fail :wrong_value }
-      :task(:set(Assignment { property: position, value: values[3..] }))
+      assignment = Assignment { property: position, value: call.values[3..] }
+      if not can_be_signaled(service, call.header, assignment) { fail :value_too_large }
+      :task(:set(assignment))
     }
     // A decoded call's values suit its signature, so only one that was made up gets here.
     else => fail :wrong_arguments
   }
+}
+
+// PropertiesChanged has the same dictionary as GetAll's reply, and more around it, so a value that
+// fits there fits in both. A decoded value can only be refused here for its depth or its length.
+fn can_be_signaled(service: Service, call: Header, assignment: Assignment) -> Bool {
+  claim result == answering.can_signal(service.objects, call, assignment.property, assignment.value)
+
+  Assignment { property, value } = assignment
+  at = InterfacePosition { object: property.object, interface: property.interface }
+
+  // This signal is never sent, so any serial but 0 will do. The one that `route` was given may be
+  // 0, which mustn't keep a Set from its task.
+  envelope = Envelope { serial: 1, descriptor_count: call.descriptor_count }
+  _ = encode_changes(service, call.order, at, [property.member], envelope, value) catch _ {
+    return false
+  }
+
+  true
 }
 
 data Found { property: read Property, position: MemberPosition }
