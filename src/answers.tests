@@ -1,6 +1,6 @@
 import ./decoder { decode }
-import ./descriptions { interface, object, position, power, property }
-import ./helpers { variant }
+import ./description_helpers { demo, position, property, with_properties }
+import ./helpers { in_variants, variant }
 
 const call = Header {
   order: :big,
@@ -14,23 +14,6 @@ const call = Header {
 const envelope = Envelope { serial: 2 }
 const first = InterfacePosition { object: 0, interface: 0 }
 const settings: [Value] = [:uint32(100), :boolean(false), :string("Example 13")]
-
-fn demo() -> Service { Service([power()]) }
-
-fn with_properties(types: [Str]) -> Service {
-  properties = List.filled_by(types.size, i => property("P{i}", types[i]))
-  Service([object("/a", [interface("a.b", properties: properties)])])
-}
-
-fn nested_variants(count: u32) -> List<Value> {
-  var values = List<Value>()
-  for left in reverse 0..count {
-    values.push(variant(if left > 0 { "v" } else { "y" }, left + 1))
-  }
-
-  values.push(:byte(1))
-  values
-}
 
 test "a result has the method's signature" {
   bytes = encode_result(demo(), call, position(0, 0, 2), envelope, [:int64(5)])
@@ -90,19 +73,22 @@ test "GetAll's answer has one value for each property" {
     place: :value(2),
   }
 
-  expect encode_properties(with_properties(["u"]), call, first, envelope, settings) fails Refusal {
-    reason: :extra_value,
-    place: :value(1),
-  }
+  expect encode_properties(
+    with_properties([property("P0", "u")]),
+    call,
+    first,
+    envelope,
+    settings,
+  ) fails Refusal { reason: :extra_value, place: :value(1) }
 
-  expect encode_properties(with_properties(["au"]), call, first, envelope, [
+  expect encode_properties(with_properties([property("P0", "au")]), call, first, envelope, [
     :array(1),
   ]) fails Refusal { reason: :bad_descendants, place: :value(0) }
   expect encode_properties(with_properties([]), call, first, envelope, []) succeeds
 }
 
 test "a fault's place is among the bare values" {
-  service = with_properties(["au", "(uu)", "u"])
+  service = with_properties([property("P0", "au"), property("P1", "(uu)"), property("P2", "u")])
   var values: List<Value> = [
     :array(1),
     :uint32(1),
@@ -156,7 +142,7 @@ test "PropertiesChanged is from the object, in the order given, and invalidates 
 }
 
 test "PropertiesChanged is built even if no property is chosen" {
-  service = Service([object("/a", [interface("a.B", properties: [property("V", "v")])])])
+  service = with_properties([property("V", "v")])
   bytes = encode_changes(service, :little, first, [], envelope, [])
   expect decode(bytes, 0, 99).values == [:string("a.B"), :array(0), :array(0)]
 }
@@ -203,7 +189,7 @@ test "a position is in the description" {
 }
 
 test "an answer can only name the descriptors that are sent with it" {
-  service = with_properties(["h"])
+  service = with_properties([property("P0", "h")])
   with_one = Envelope { serial: 2, descriptor_count: 1 }
   expect encode_property(service, call, position(0, 0, 0), with_one, [:descriptor(0)]) succeeds
   expect encode_changes(service, :big, first, [0], with_one, [:descriptor(0)]) succeeds
@@ -212,17 +198,19 @@ test "an answer can only name the descriptors that are sent with it" {
   ]) fails Refusal { reason: :missing_descriptor, place: :value(0) }
 }
 
+fn byte_at_depth(depth: Size) -> List<Value> { in_variants(depth, "y", [:byte(1)]) }
+
 test "the containers around a value count toward its depth" {
-  service = with_properties(["v"])
+  service = with_properties([property("P0", "v")])
   at = position(0, 0, 0)
-  expect encode_property(service, call, at, envelope, nested_variants(each(61, 62, 63))) succeeds
-  expect encode_property(service, call, at, envelope, nested_variants(64)) fails Refusal {
+  expect encode_property(service, call, at, envelope, byte_at_depth(each(61, 62, 63))) succeeds
+  expect encode_property(service, call, at, envelope, byte_at_depth(64)) fails Refusal {
     reason: :too_deep,
     place: :value(63),
   }
 
-  expect encode_properties(service, call, first, envelope, nested_variants(61)) succeeds
-  expect encode_properties(service, call, first, envelope, nested_variants(62)) fails Refusal {
+  expect encode_properties(service, call, first, envelope, byte_at_depth(61)) succeeds
+  expect encode_properties(service, call, first, envelope, byte_at_depth(62)) fails Refusal {
     reason: :too_deep,
     place: :value(61),
   }

@@ -1,5 +1,5 @@
 import ./description { Object }
-import ./descriptions { interface, method, object, property, signal }
+import ./description_helpers { interface, method, object, property, signal }
 import ./service { Service }
 
 fn introspect(objects: [Object], path: Str) -> Text? {

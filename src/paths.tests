@@ -1,4 +1,4 @@
-import ./descriptions { interface, object, power }
+import ./description_helpers { interface, object, power }
 
 fn names_at(service: Service, path: Str) -> Text? {
   names = (try offers_at(service, path)).map(offer => offer.interface.name.utf8_lossy())

@@ -1,9 +1,11 @@
 import ./answers { encode_properties }
 import ./decoder { decode }
-import ./descriptions { interface, method, object, position, power, property }
+import ./description_helpers {
+  demo, interface, method, object, position, power, property, with_properties,
+}
 import ./encoder { encode }
 import ./header { Header, Kind }
-import ./helpers { variant }
+import ./helpers { in_variants, variant }
 
 const power_path = "/org/example/Power"
 const power_name = "org.example.Power"
@@ -38,14 +40,17 @@ fn get_all(interface_name: [u8], path: [u8] = power_path) -> Message {
   call(path, properties_name, "GetAll", "s", [:string(interface_name)])
 }
 
-fn set(interface_name: [u8], name: [u8], letters: [u8], value: [Value]) -> Message {
-  var values: List<Value> = [
-    :string(interface_name),
-    :string(name),
-    variant(letters, u32(value.size)),
-  ]
-  values.extend(value)
-  call(power_path, properties_name, "Set", "ssv", values)
+// The value is bare, and `letters` is its type.
+fn set(
+  interface_name: [u8],
+  name: [u8],
+  letters: [u8],
+  value: [Value],
+  path: [u8] = power_path,
+) -> Message {
+  var values: List<Value> = [:string(interface_name), :string(name)]
+  values.extend(in_variants(1, letters, value))
+  call(path, properties_name, "Set", "ssv", values)
 }
 
 fn task(service: Service, message: Message) -> Task? {
@@ -62,8 +67,6 @@ fn error(service: Service, message: Message) -> Text? {
   name = try decode(bytes, 0, 1).header.error_name
   (try name.strip_prefix("org.freedesktop.DBus.Error.")).utf8_lossy()
 }
-
-fn demo() -> Service { Service([power()]) }
 
 fn two_interfaces() -> Service {
   level = property("Level", "u")
@@ -179,27 +182,10 @@ test "Set needs a writable property, and then exactly its type" {
     == "InvalidArgs"
 }
 
-fn with_properties(take properties: List<Property>) -> Service {
-  Service([object("/a", [interface("a.B", [method("M", "v")], properties: properties)])])
-}
-
-// The value is bare, and `letters` is its type.
-fn set_at_a(name: [u8], letters: [u8], value: [Value]) -> Message {
-  var message = set("a.B", name, letters, value)
-  message.header.path = "/a"
-  message
-}
-
-fn in_variants(count: u32, letters: [u8], core: Value) -> List<Value> {
-  var values = List<Value>()
-  for left in reverse 2..=count { values.push(variant("v", left)) }
-  values + [variant(letters, 1), core]
-}
-
 test "Set takes the deepest value that GetAll and PropertiesChanged can carry" {
   service = with_properties([property("V", "v", is_writable: true)])
-  value = each(in_variants(61, "u", :uint32(1)), in_variants(60, "ay", :bytes("")))
-  message = set_at_a("V", "v", value)
+  value = each(in_variants(61, "u", [:uint32(1)]), in_variants(60, "ay", [:bytes("")]))
+  message = set("a.B", "V", "v", value, "/a")
   expect task(service, message) == :set(Assignment { property: position(0, 0, 0), value })
 
   at = InterfacePosition { object: 0, interface: 0 }
@@ -209,39 +195,39 @@ test "Set takes the deepest value that GetAll and PropertiesChanged can carry" {
 
 test "Set refuses a value that's any deeper" {
   value = each(
-    in_variants(62, "u", :uint32(1)),
-    in_variants(63, "u", :uint32(1)),
-    in_variants(61, "ay", :bytes("")),
+    in_variants(62, "u", [:uint32(1)]),
+    in_variants(63, "u", [:uint32(1)]),
+    in_variants(61, "ay", [:bytes("")]),
   )
 
   service = with_properties([property("V", "v", is_writable: true)])
-  expect error(service, set_at_a("V", "v", value)) == "LimitsExceeded"
+  expect error(service, set("a.B", "V", "v", value, "/a")) == "LimitsExceeded"
 }
 
 test "Set takes a descriptor that was supplied" {
-  value = in_variants(1, "h", :descriptor(0))
-  var message = set_at_a("V", "v", value)
+  value = in_variants(1, "h", [:descriptor(0)])
+  var message = set("a.B", "V", "v", value, "/a")
   message.header.descriptor_count = 1
   expect task(with_properties([property("V", "v", is_writable: true)]), message)
     == :set(Assignment { property: position(0, 0, 0), value })
 }
 
 test "that limit comes after Set's other errors, and isn't for a method's arguments" {
-  service = with_properties([property("V", "v"), property("Y", "ay", is_writable: true)])
-  value = in_variants(62, "u", :uint32(1))
-  expect error(service, set_at_a("V", "v", value)) == "PropertyReadOnly"
-  expect error(service, set_at_a("Y", "v", value)) == "InvalidArgs"
+  service = with_properties(
+    [property("V", "v"), property("Y", "ay", is_writable: true)],
+    [method("M", "v")],
+  )
+  value = in_variants(62, "u", [:uint32(1)])
+  expect error(service, set("a.B", "V", "v", value, "/a")) == "PropertyReadOnly"
+  expect error(service, set("a.B", "Y", "v", value, "/a")) == "InvalidArgs"
   expect task(service, call("/a", "a.B", "M", "v", value)) == :run(position(0, 0, 0))
 }
 
 test "a big-endian Set that names no interface has that limit too, and a big-endian error" {
   service = with_properties([property("V", "v", is_writable: true)])
-  depth: u32 = each(60, 61)
-  var value = List<Value>()
-  for left in reverse 3..=depth + 1 { value.push(variant("v", left)) }
-  value.extend([variant("(u)", 2), :structure(1), :uint32(1)])
-  var message = set("", "V", "v", value)
-  message.header.path = "/a"
+  depth = each(60, 61)
+  value = in_variants(depth, "(u)", [:structure(1), :uint32(1)])
+  var message = set("", "V", "v", value, "/a")
   message.header.order = :big
   if depth == 60 {
     expect task(service, message) == :set(Assignment { property: position(0, 0, 0), value })
@@ -254,20 +240,18 @@ test "a big-endian Set that names no interface has that limit too, and a big-end
 }
 
 test "only a reply needs the daemon's serial" {
-  service = Service([
-    object("/a", [
-      interface("a.B", [method("M")], properties: [property("V", "v", is_writable: true)]),
-    ]),
-  ])
-
-  value = in_variants(1, "u", :uint32(1))
+  service = with_properties([property("V", "v", is_writable: true)], [method("M")])
+  value = in_variants(1, "u", [:uint32(1)])
   expect route(service, call("/a", "a.B", "M"), 0) == :task(:run(position(0, 0, 0)))
-  expect route(service, set_at_a("V", "v", value), 0)
+  expect route(service, set("a.B", "V", "v", value, "/a"), 0)
     == :task(:set(Assignment { property: position(0, 0, 0), value }))
 
-  too_deep = in_variants(62, "u", :uint32(1))
-  message =
-    each(call("/a", peer_name, "Ping"), call("/a", "a.B", "Nope"), set_at_a("V", "v", too_deep))
+  too_deep = in_variants(62, "u", [:uint32(1)])
+  message = each(
+    call("/a", peer_name, "Ping"),
+    call("/a", "a.B", "Nope"),
+    set("a.B", "V", "v", too_deep, "/a"),
+  )
   expect route(service, message, 0) fails Refusal { reason: :zero_serial, .. }
 }
 

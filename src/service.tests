@@ -1,4 +1,4 @@
-import ./descriptions { interface, method, object, position, power, property, signal }
+import ./description_helpers { interface, method, object, position, power, property, signal }
 import ./helpers { hex }
 
 fn flaw_in(objects: [Object]) -> Flaw? {

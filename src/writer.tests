@@ -1,4 +1,4 @@
-import ./helpers { hex, variant }
+import ./helpers { hex, in_variants, variant }
 
 // Writes a body that's sent with two descriptors.
 fn body(letters: Str, values: [Value]) -> List<u8> {
@@ -62,7 +62,6 @@ test fault {
 
 test "containers nest 64 deep" {
   depth = each(64, 65)
-  values =
-    List.filled_by(depth, i => variant(if i < depth - 1 { "v" } else { "y" }, u32(depth - i)))
-  expect fault("v", values + [:byte(1)]) == if depth == 64 { "" } else { "too_deep 64" }
+  values = in_variants(depth, "y", [:byte(1)])
+  expect fault("v", values) == if depth == 64 { "" } else { "too_deep 64" }
 }

@@ -5,9 +5,9 @@ import random { Rng }
 import /buswire { decode, encode, new_service, route }
 import /src/decoder { Message }
 import /src/description { Interface, Object }
-import /src/descriptions { interface, method, object, property, signal }
+import /src/description_helpers { interface, method, object, property, signal }
 import /src/header { Header }
-import /src/helpers { variant }
+import /src/helpers { in_variants, variant }
 import /src/service { Service }
 import /src/value { Value }
 
@@ -96,9 +96,8 @@ fn random_call(edit rng: Rng, path: Str) -> List<u8> {
       "u" => values.extend([variant("u", 1), :uint32(1)])
       "s" => values.extend([variant("s", 1), :string("x")])
       else => {
-        depth = u32([1, 61, 62, 63][rng.below(4)])
-        for left in reverse 1..=depth { values.push(variant("v", left + 1)) }
-        values.extend([variant("u", 1), :uint32(1)])
+        depth = [1, 61, 62, 63][rng.below(4)]
+        values.extend(in_variants(1 + depth, "u", [:uint32(1)]))  // The first is Set's own.
       }
     }
   }

@@ -1,6 +1,7 @@
-// Short ways to write a description in a test.
+// Short ways to write a description or a service in a test.
 
 import ./description { Interface, MemberPosition, Method, Object, Property, Signal }
+import ./service { Service }
 
 pub fn object(path: [u8], take interfaces: List<Interface> = []) -> Object {
   Object { path, interfaces }
@@ -59,4 +60,14 @@ pub fn power() -> Object {
       ],
     ),
   ])
+}
+
+pub fn demo() -> Service { Service([power()]) }
+
+// The object /a has one interface, a.B, with these members.
+pub fn with_properties(
+  take properties: List<Property>,
+  take methods: List<Method> = [],
+) -> Service {
+  Service([object("/a", [interface("a.B", methods, properties: properties)])])
 }
