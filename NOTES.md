@@ -25,7 +25,6 @@
 - More descriptors may be supplied than the header declares, but the body can't name them. A daemon that reads one message at a time has to close the spare ones.
 - A kind of message that D-Bus may add later is refused as `unknown_kind`, so that the daemon can drop it and keep the connection. Its header can't be decoded, so that's only safe for a daemon that reads one message at a time.
 - The daemon's limit on values is the only budget for a message's memory.
-- A dictionary with a repeated key is decoded and encoded with all its entries, so a daemon mustn't check one and then use another.
 - A field that a message's kind doesn't use, such as a signal's reply serial, is checked and kept. So a daemon has to look at the kind before it takes a message for a reply.
 - A call that's too long, or whose header is refused, can't be answered.
 - A message is refused if its path or its interface is exactly the reserved one of rule 13. It may have a name that only starts that way.

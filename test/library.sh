@@ -6,6 +6,12 @@ set -eu
 stet release --no-tests --lib c buswire.stet -o dist/c
 compile() { cc -O2 -Wall -Wextra -Werror -iquote dist/c "$@" dist/c/libbuswire.a -pthread; }
 
+# README.md's example runs as shown.
+sed -n '/^```c$/,/^```$/{/^```/!p}' README.md >dist/example.c
+compile dist/example.c -o dist/example
+printed=$(dist/example)
+grep -F "# Prints \"$printed\"." README.md
+
 compile test/library/interface.c -o dist/interface
 dist/interface
 
