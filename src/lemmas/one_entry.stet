@@ -72,7 +72,7 @@ pub proof fn signaled_just_if_it_fits(
   }
 }
 
-proof fn signal(header: Header, name: [u8], property: Property, value: [Value], tree: [Value]) {
+pub proof fn signal(header: Header, name: [u8], property: Property, value: [Value], tree: [Value]) {
   body = [:string(name)] + tree + [:array(0)]
   count = header.descriptor_count
 
